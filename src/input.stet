@@ -1,0 +1,49 @@
+// What the readers of the input files share.
+import csv
+import ./depth { Depth, max_depth }
+
+// A mistake in an input, in words for the person who has to mend it.
+pub data Invalid { message: Text }
+
+pub fn at_line(line: Int, message: Str) -> Invalid { Invalid { message: "line {line}: {message}" } }
+
+pub const depth_names: List<Text> = ["MD", "DEPT", "DEPTH"]
+
+// Finds the column that goes by one of `names`, in any case. Two of them would be ambiguous.
+pub fn find_column(header: [Text], names: [Text]) -> Size? {
+  var found: Size? = none
+  for column, heading in header {
+    if not names.any(name => name.equals_no_case_ascii(heading.trim())) { continue }
+    if found is not none {
+      fail Invalid { message: "more than one column is {names.join(" or ")}" }
+    }
+
+    found = column
+  }
+
+  found
+}
+
+pub fn require_column(header: [Text], names: [Text]) -> Size {
+  find_column(header, names) else fail Invalid {
+    message: "no column is named {names.join(" or ")}. The columns are: {header.join(", ")}",
+  }
+}
+
+pub fn read_number(cell: Str, what: Str, line: Int) -> F64 {
+  cell.trim().to_float()
+    else fail at_line(line, "{what} is \"{cell.trim()}\", which isn't a number")
+}
+
+pub fn read_depth(cell: Str, line: Int) -> Depth {
+  depth.from_float(read_number(cell, "the depth", line))
+    else fail at_line(line, "the depth must be within {max_depth.with_commas()} of the surface")
+}
+
+pub fn open_csv(text: Str) -> csv.Reader {
+  csv.named_reader(text, ',') catch e { fail Invalid { message: "{e}" } }
+}
+
+pub fn next_row(edit reader: csv.Reader) -> Bool {
+  reader.next() catch e { fail Invalid { message: "{e}" } }
+}
