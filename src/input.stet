@@ -41,9 +41,9 @@ pub fn read_depth(cell: Str, line: Int) -> Depth {
 }
 
 pub fn open_csv(text: Str) -> csv.Reader {
-  csv.named_reader(text, ',') catch e { fail Invalid { message: "{e}" } }
+  csv.named_reader(text, ',') catch e { fail at_line(e.line, "{e.kind.message()}") }
 }
 
 pub fn next_row(edit reader: csv.Reader) -> Bool {
-  reader.next() catch e { fail Invalid { message: "{e}" } }
+  reader.next() catch e { fail at_line(e.line, "{e.kind.message()}") }
 }

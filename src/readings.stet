@@ -1,0 +1,70 @@
+// The measurements as they were logged, against distance along the hole.
+import ./depth { Depth }
+import ./input { Invalid, at_line }
+
+// There's a value for each curve that was asked for, which is none where it wasn't measured.
+pub data Row { measured: Depth, values: List<F64?> }
+
+pub data Readings {
+  rows: List<Row>,    // from the top of the hole down
+  units: List<Text>,  // one for each curve, and blank if the file doesn't say
+  depth_unit: Text = "",
+  well_name: Text = "",
+}
+
+// Collects the wanted curves from a file's rows. Other columns aren't read, so they can hold text.
+pub type Collector {
+  pub readonly depth_column: Size,
+  pub readonly columns: List<Size>,
+  curves: List<Text>,
+  null_values: List<F64>,
+  rows: List<Row>,
+}
+
+pub fn Collector.new(header: [Text], curves: [Text], null_values: [F64]) -> Collector {
+  Collector {
+    depth_column: input.require_column(header, input.depth_names),
+    columns: curves.map(curve => input.require_column(header, [curve])),
+    curves,
+    null_values,
+    rows: [],
+  }
+}
+
+fn Collector.read_value(self, cell: Str, curve: Str, line: Int) -> F64? {
+  if cell.is_blank() or cell.trim().equals_no_case_ascii("nan") { return none }
+  value = input.read_number(cell, curve, line)
+  if @null_values.has(value) { none } else { value }
+}
+
+pub fn Collector.add_row(edit self, cells: [Text], line: Int) {
+  measured = input.read_depth(cells[@depth_column], line)
+  if @null_values.has(F64(measured)) { fail at_line(line, "the depth is missing") }
+
+  // Tools log on their way up as often as on their way down, so either order will do.
+  if @rows.last() is some(previous) {
+    if measured == previous.measured { fail at_line(line, "the depth is repeated") }
+    if @rows.size >= 2 and (measured > previous.measured) != is_downward(@rows) {
+      fail at_line(line, "the depth is out of order")
+    }
+  }
+
+  values = List.filled_by(@columns.size, at => @read_value(cells[@columns[at]], @curves[at], line))
+  @rows.push(Row { measured, values })
+}
+
+fn is_downward(rows: [Row]) -> Bool { rows[0].measured < rows[1].measured }
+
+pub fn Collector.finish(take self) -> List<Row> {
+  var rows = take @rows
+  if rows.is_empty() { fail Invalid { message: "there are no readings" } }
+  if rows.size >= 2 and not is_downward(rows) { rows.reverse() }
+  rows
+}
+
+pub fn read_csv(text: Str, curves: [Text], null_values: [F64]) -> Readings {
+  var reader = input.open_csv(text)
+  var collector = Collector(reader.names, curves, null_values)
+  while input.next_row(edit reader) { collector.add_row(reader.row, reader.line) }
+  Readings { rows: collector.finish(), units: curves.map(_ => Text("")) }
+}

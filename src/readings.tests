@@ -1,0 +1,34 @@
+fn rows_of(text: Str) -> List<Row> { read_csv(text, ["GR", "RT"], [-999.25]).rows }
+
+test "curves are found by name, in any case and order, among other columns" {
+  expect rows_of("Zone,rt, Depth ,GR\nBrent,2e1,100.5, 45\n")
+    == [Row { measured: 100.5, values: [45.0, 20.0] }]
+}
+
+test "a blank, NaN or the null value is a missing measurement" {
+  cell = each("", " ", "NaN", "-999.25", "-999.2500")
+  expect rows_of("MD,GR,RT\n1,{cell},0")[0].values == [none, 0.0]
+}
+
+test "a log that was recorded upward is turned over" {
+  expect rows_of("MD,GR,RT\n3,30,3\n2,20,2\n1,10,1") == rows_of("MD,GR,RT\n1,10,1\n2,20,2\n3,30,3")
+}
+
+fn refusal(text: Str) -> Text {
+  _ = rows_of(text) catch e { return e.message }
+  "accepted"
+}
+
+test refusal {
+  "MD,GR,RT\n"                    => "there are no readings"
+  "MD,GR\n1,2"                    => "no column is named RT. The columns are: MD, GR"
+  "MD,GR,gr,RT\n1,2,3,4"          => "more than one column is GR"
+  "MD,GR,RT\n1,high,3"            => "line 2: GR is \"high\", which isn't a number"
+  "MD,GR,RT\n1,1e999,3"           => "line 2: GR is \"1e999\", which isn't a number"
+  "MD,GR,RT\n-999.25,2,3"         => "line 2: the depth is missing"
+  "MD,GR,RT\n1,2,3\n1,2,3"        => "line 3: the depth is repeated"
+  "MD,GR,RT\n1,2,3\n3,2,3\n2,2,3" => "line 4: the depth is out of order"
+  "MD,GR,RT\n3,2,3\n1,2,3\n2,2,3" => "line 4: the depth is out of order"
+}
+
+expect refusal("MD,GR,RT\n1,2").starts_with("line 2: ")
