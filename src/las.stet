@@ -1,0 +1,105 @@
+// Reads the Log ASCII Standard, versions 1.2 and 2.0, with or without wrapped rows.
+import ./input { Invalid, at_line }
+import ./readings { Collector, Readings }
+
+// A header line has the form `NAME.UNIT  VALUE : DESCRIPTION`.
+data Field { name: Str, unit: Str, value: Str, description: Str }
+
+data Header {
+  is_version_1: Bool = false,
+  is_wrapped: Bool = false,
+  null_value: F64? = none,
+  well_name: Text = "",
+  curves: List<Text> = [],
+  units: List<Text> = [],
+}
+
+fn is_skipped(line: Str) -> Bool { line.is_blank() or line.trim_start().starts_with("#") }
+
+// The letter after a ~ says what a section holds.
+fn section_letter(line: Str) -> u8? {
+  title = try line.trim_start().strip_prefix("~")
+  (try title.get(0)).lower_ascii()
+}
+
+// Comments may come first, but then a LAS file always opens a section.
+pub fn is_las(text: Str) -> Bool {
+  text.split('\n').first_where(line => not is_skipped(line)) is some(first)
+    and section_letter(first) is not none
+}
+
+fn read_field(line: Str) -> Field? {
+  (name, some(after_dot)) = line.cut('.') else return none
+  (before_colon, description) = after_dot.cut_last(':')
+  unit_size = before_colon.bytes.find_where(byte => byte.is_space()) else before_colon.size
+  Field {
+    name: name.trim(),
+    unit: before_colon[..unit_size],
+    value: before_colon[unit_size..].trim(),
+    description: (description else "").trim(),
+  }
+}
+
+fn Header.add_line(edit self, section: u8, text: Str, line: Int) {
+  if section is not ('v' | 'w' | 'c') { return }
+  field = read_field(text) else fail at_line(line, "expected NAME.UNIT VALUE : DESCRIPTION")
+  name = field.name.upper_ascii()
+  if section == 'c' {
+    @curves.push(field.name)
+    @units.push(field.unit)
+  } else if name == "VERS" {
+    version = input.read_number(field.value, "VERS", line)
+    if version >= 3.0 { fail at_line(line, "only LAS 1.2 and 2.0 can be read") }
+    @is_version_1 = version < 2.0
+  } else if name == "WRAP" {
+    @is_wrapped = field.value.equals_no_case_ascii("YES")
+  } else if name == "NULL" {
+    @null_value = input.read_number(field.value, "NULL", line)
+  } else if name == "WELL" {
+    @well_name = if @is_version_1 { field.description } else { field.value }
+  }
+}
+
+// Returns the header, and the index of the line after ~A.
+fn read_header(lines: [Str]) -> (Header, Size) {
+  var header = Header {}, section: u8 = 0
+  for index, line in lines {
+    if section_letter(line) is some(letter) {
+      if letter == 'a' { return (header, index + 1) }
+      section = letter
+    } else if not is_skipped(line) {
+      header.add_line(section, line, index + 1)
+    }
+  }
+
+  fail Invalid { message: "there's no ~A section with the readings" }
+}
+
+pub fn read(text: Str, curves: [Text], null_values: [F64]) -> Readings {
+  lines = text.trim_suffix("\u{1a}").lines()  // Files from DOS end with this mark.
+  (header, start) = read_header(lines)
+  var nulls = copy null_values
+  if header.null_value is some(value) { nulls.push(value) }
+
+  var collector = Collector(header.curves, curves, nulls), cells = List<Text>()
+  width = header.curves.size
+  for index in start..lines.size {
+    if is_skipped(lines[index]) { continue }
+    is_new_row = cells.is_empty()
+    for word in lines[index].words() { cells.push(word) }
+    if cells.size == width {
+      collector.add_row(cells, index + 1)
+      cells.clear()
+    } else if cells.size > width or not header.is_wrapped {
+      fail at_line(index + 1, "expected {width} values, but found {cells.size}")
+    } else if is_new_row and cells.size > 1 {
+      // Without this check, one lost value would shift all the later ones into the wrong curves.
+      fail at_line(index + 1, "a wrapped row must begin with its depth on a line of its own")
+    }
+  }
+
+  if not cells.is_empty() { fail Invalid { message: "the last row is incomplete" } }
+  units = collector.columns.map(column => header.units[column])
+  depth_unit = header.units[collector.depth_column]
+  Readings { rows: collector.finish(), units, depth_unit, well_name: header.well_name }
+}
