@@ -1,0 +1,61 @@
+// The readings in order of vertical depth, which is how they're drawn and judged.
+import ./depth { Depth, Distance }
+import ./readings { Row }
+import ./survey { Survey }
+
+pub data Sample {
+  measured: Depth,
+  vertical: Depth,
+  is_joined: Bool,  // false if readings are missing between this sample and the one before
+  values: List<F64?>,
+}
+
+pub type Well {
+  pub readonly samples: List<Sample>,
+  pub readonly max_gap: Distance,
+  pub readonly gaps: Int,      // how many steps between readings were longer than max_gap
+  pub readonly left_out: Int,  // how many readings were above a depth that had been reached
+}
+  // The samples never go back up, so no rock appears twice.
+  claim every i in 0..@samples.size {
+    every j in i..@samples.size { @samples[i].vertical <= @samples[j].vertical }
+  }
+
+  // Samples are never joined over a gap.
+  claim every i in 1..@samples.size {
+    if @samples[i].is_joined { @samples[i].measured - @samples[i - 1].measured <= @max_gap }
+  }
+
+// One and a half times the median step, which allows for jitter but notices one lost row.
+pub fn usual_max_gap(rows: [Row]) -> Distance {
+  if rows.size < 2 { return 0 }
+  var steps: List<Distance> =
+    List.filled_by(rows.size - 1, i => rows[i + 1].measured - rows[i].measured)
+  steps.sort()
+  (steps[(steps.size - 1) / 2] * 3).div(2, :down)
+}
+
+pub fn Well.new(take rows: List<Row>, survey: Survey, max_gap: Distance) -> Well {
+  var samples = List<Sample>(), gaps = 0, left_out = 0, was_left_out = false
+  for row in take rows {
+    vertical = survey.vertical_depth(row.measured)
+    var is_joined = false
+    if samples.last() is some(previous) {
+      if vertical < previous.vertical {
+        left_out += 1
+        was_left_out = true
+        continue
+      }
+
+      if not was_left_out {
+        is_joined = row.measured - previous.measured <= max_gap
+        if not is_joined { gaps += 1 }
+      }
+    }
+
+    samples.push(Sample { measured: row.measured, vertical, is_joined, values: take row.values })
+    was_left_out = false
+  }
+
+  Well { samples, max_gap, gaps, left_out }
+}
