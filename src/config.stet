@@ -3,10 +3,11 @@ import json { Json }
 import ./depth { Depth }
 import ./input { Invalid }
 import ./layers { Cutoff, Length }
+import ./scale { Scale }
 
-pub table DepthUnit | spellings: List<Text> {
-  m                 | ["m", "meter", "meters", "metre", "metres"]
-  ft                | ["f", "ft", "foot", "feet"]
+pub table DepthUnit | micrometers: Int | spellings: List<Text> {
+  m                 | 1_000_000        | ["m", "meter", "meters", "metre", "metres"]
+  ft                | 304_800          | ["f", "ft", "foot", "feet"]
 }
 
 pub data NamedCutoff { curve: Text, min: F64?, max: F64? }
@@ -16,11 +17,37 @@ type Cutoffs = List<NamedCutoff> where not it.is_empty(), "must have at least on
 type Thickness = Length where it >= 0, "can't be negative"
 type Gap = Depth where it > 0, "must be above zero"
 
+pub type Color = Text where is_color(it), "must be a color such as #1b7f3b"
+type Ratio = Int where it >= 1, "must be 1 or more"
+
+fn is_color(text: Str) -> Bool {
+  text.size == 7 and text.strip_prefix("#") is some(digits) and digits.parse_digits(16) is not none
+}
+
+pub data Curve { curve: Text, left: F64, right: F64, color: Color?, unit: Text? }
+type Curves = List<Curve> where not it.is_empty(), "must have at least one curve"
+
+pub data Track { scale: scale.Kind = :linear, curves: Curves }
+
+pub fn Track.scale_of(self, curve: Curve) -> Scale {
+  Scale { kind: @scale, left: curve.left, right: curve.right }
+}
+
+fn Track.check(self, number: Int) {
+  for curve in @curves {
+    if @scale_of(curve).problem() is some(problem) {
+      fail Invalid { message: "track {number}: {curve.curve}: {problem}" }
+    }
+  }
+}
+
 pub data Config {
   depth_unit: DepthUnit = :m,
   cutoffs: Cutoffs,
   min_thickness: Thickness = 0,
   max_gap: Gap?,
+  depth_scale: Ratio = 200,
+  tracks: List<Track> = [],
 
   // A null that was taken for a reading would pass any cutoff that only has a max.
   null_values: List<F64> = [-999.25, -999.0, -9999.0],
@@ -29,15 +56,22 @@ pub data Config {
 Config is Json
 
 pub fn read(text: Str) -> Config {
-  json.decode_strict<Config>(text, accepts_non_finite: false) catch e {
+  config = json.decode_strict<Config>(text, accepts_non_finite: false) catch e {
     fail Invalid { message: "{e}" }
   }
+
+  for index, track in config.tracks { track.check(index + 1) }
+  config
 }
 
 // The curves to read. A sample's values are in this order.
 pub fn Config.curves(self) -> List<Text> {
   var names = List<Text>()
   for cutoff in @cutoffs { names.push_unique(cutoff.curve.upper_ascii()) }
+  for track in @tracks {
+    for curve in track.curves { names.push_unique(curve.curve.upper_ascii()) }
+  }
+
   names
 }
 

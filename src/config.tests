@@ -25,3 +25,16 @@ test refusal {
   `{"cutoffs": [{"curve": "GR"}], "max_gap": 0}`           => `"max_gap": must be above zero`
   `{"cutoffs": [{"curve": "GR"}], "depth_unit": "yd"}`     => `"depth_unit": must be m or ft`
 }
+
+fn with_track(track: Str) -> Text { `{"cutoffs": [{"curve": "GR"}], "tracks": [` + track + "]}" }
+
+expect read(with_track(`{"curves": [{"curve": "rt", "left": 0, "right": 1}]}`)).curves()
+  == ["GR", "RT"]
+
+fn track_refusal(track: Str) -> Text { refusal(with_track(track)) }
+
+test track_refusal {
+  `{"curves": []}` => `"tracks[0].curves": must have at least one curve`
+  `{"scale": "log", "curves": [{"curve": "RT", "left": 0, "right": 1}]}` => "track 1: RT: both ends of a log scale must be above zero"
+  `{"curves": [{"curve": "RT", "left": 0, "right": 1, "color": "url(#a)"}]}` => `"tracks[0].curves[0].color": must be a color such as #1b7f3b`
+}

@@ -1,0 +1,72 @@
+// The depth axis: how far down the chart each vertical depth is, in hundredths of a pixel.
+import ./config { DepthUnit }
+import ./depth { Distance }
+import ./input { Invalid }
+import ./wrap { Height, max_height }
+
+// At 96 pixels to the inch, as in CSS, so that the chart is true to scale when it's printed.
+const micrometers_per_inch = 25_400
+const hundredths_per_inch = 9600
+const min_grid_spacing = 1200
+
+pub type Axis {
+  pub readonly top: Distance,
+  pub readonly bottom: Distance,
+  step: Distance,  // between grid lines
+  unit: DepthUnit,
+  ratio: Int,
+}
+
+// A horizontal grid line. The major ones are labeled.
+pub data Tick { depth: Distance, is_major: Bool }
+
+fn drawn_size(distance: Distance, unit: DepthUnit, ratio: Int) -> Int {
+  full_size = distance.units.mul_div(
+    unit.micrometers * hundredths_per_inch,
+    Distance(1).units * micrometers_per_inch,
+    :half_up,
+  ) else panic("depths are limited")
+  full_size.mul_div(1, ratio, :half_up) else panic("the ratio is at least 1")
+}
+
+// The first of 0.001, 0.002, 0.01, 0.02 and so on that leaves room between grid lines. Five of any
+// of those make a round number to label.
+fn grid_step(unit: DepthUnit, ratio: Int) -> Distance {
+  var decade: Distance = 0.001
+  loop {
+    for step in [decade, decade * 2] {
+      if drawn_size(step, unit, ratio) >= min_grid_spacing or step >= Distance(depth.max_depth) {
+        return step
+      }
+    }
+
+    decade = decade * 10
+  }
+}
+
+// The axis runs from a labeled depth at or above `shallowest` to one at or below `deepest`.
+pub fn Axis.new(shallowest: Distance, deepest: Distance, unit: DepthUnit, ratio: Int) -> Axis {
+  step = grid_step(unit, ratio)
+  major = step * 5
+  top = major * shallowest.units.floor_div(major.units)
+  bottom = max(major * deepest.units.ceil_div(major.units), top + major)
+  if drawn_size(bottom - top, unit, ratio) > max_height {
+    pixels = (max_height / 100).with_commas()
+    fail Invalid { message: "the chart would be over {pixels} pixels tall, so raise depth_scale" }
+  }
+
+  Axis { top, bottom, step, unit, ratio }
+}
+
+pub fn Axis.y(self, vertical: Distance) -> Height {
+  require @top <= vertical <= @bottom
+
+  drawn_size(vertical - @top, @unit, @ratio)
+}
+
+pub fn Axis.height(self) -> Height { @y(@bottom) }
+
+pub fn Axis.ticks(self) -> List<Tick> {
+  count = (@bottom - @top).units / @step.units + 1
+  List.filled_by(count, index => Tick { depth: @top + @step * index, is_major: index % 5 == 0 })
+}

@@ -1,0 +1,23 @@
+import ./depth { Depth }
+
+fn labels(axis: Axis) -> List<Distance> {
+  axis.ticks().filter(tick => tick.is_major).map(tick => tick.depth)
+}
+
+expect labels(Axis(1502.3, 1511, :m, 200)) == [1500, 1505, 1510, 1515]
+expect labels(Axis(-1, 12, :ft, 200)) == [-50, 0, 50]
+expect labels(Axis(5, 5, :m, 200)) == [5, 10]
+
+test "the chart is true to scale at 96 pixels to the inch" {
+  expect Axis(0, 100, :ft, 240).y(20) == 9600
+  expect Axis(0, 100, :m, 1000).y(25.4) == 9600
+}
+
+expect Axis(0, 100_000, :m, 1) fails Invalid { .. }
+
+type Ratio = Int where it >= 80  // Any well fits at these scales.
+
+test "any well has its place on the axis" (a: Depth, b: Depth, unit: DepthUnit, ratio: Ratio) {
+  axis = Axis(min(a, b), max(a, b), unit, ratio)
+  expect axis.y(min(a, b)) <= axis.y(max(a, b)) <= axis.height()
+}
