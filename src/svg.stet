@@ -1,0 +1,26 @@
+// Writes positions, which are in hundredths of a pixel, as SVG.
+import ./wrap { Point }
+
+type Pixels = Decimal(2)
+
+pub fn px(hundredths: Int) -> Text { Pixels.units(hundredths).text().without_trailing_zeros() }
+
+// Builds the `d` attribute of a path.
+pub type Pen { pub readonly path: Text = "", at: Point? = none }
+
+pub fn Pen.new() -> Pen { Pen {} }
+
+// Lines that meet are joined, so that a dash pattern carries on from one to the next.
+pub fn Pen.line(edit self, from: Point, to: Point) {
+  if @at != from { @path.add("M{px(from.x)} {px(from.y)}") }
+  @path.add("L{px(to.x)} {px(to.y)}")
+  @at = to
+}
+
+test "the pen is lifted between lines that don't meet" {
+  var pen = Pen()
+  pen.line(Point { x: 0, y: 5 }, Point { x: 150, y: 1000 })
+  pen.line(Point { x: 150, y: 1000 }, Point { x: 200, y: 1100 })
+  pen.line(Point { x: 0, y: 1100 }, Point { x: 100, y: 1200 })
+  expect pen.path == "M0 0.05L1.5 10L2 11M0 11L1 12"
+}
