@@ -2,18 +2,22 @@
 import cli
 import io
 import system
+import ./chart
 import ./config
 import ./input
 import ./report
 import ./study { Study }
 import ./survey
 
-// Picks the rock layers of a well that meet the cutoffs.
+// Charts a well's measurements against vertical depth as SVG, and flags the layers that meet the
+// cutoffs.
 data Options {
   readings: cli.File,  // the measurements, as LAS or CSV
   survey: cli.File,    // CSV with the columns MD, INC and AZI
-  config: cli.File,    // JSON with the cutoffs
+  config: cli.File,    // JSON with the cutoffs and tracks
   out: cli.File?,      // save to this file instead of printing
+  title: Text?,        // the chart's title, instead of the well's or the file's name
+  table: Bool,         // write the table of layers as text, instead of the chart
 }
 
 Options is cli.Cli {
@@ -26,15 +30,22 @@ const invalid_input: u8 = 1
 const bad_usage: u8 = 2
 const write_failed: u8 = 3
 
+fn invalid(file: cli.File, problem: input.Invalid) -> Failure {
+  Failure { exit_code: invalid_input, message: "{file.text()}: {problem.message}" }
+}
+
+fn file_name(file: cli.File) -> Text {
+  (whole, after_slash) = file.text().cut_last('/')
+  after_slash else whole
+}
+
 // Old LAS files often have Latin-1 in their headers, which is no reason to refuse them.
 fn load<T: Owned>(file: cli.File, parse: fn(Str) -> T fails input.Invalid) -> T {
   bytes = io.read(file.path()) catch e {
     fail Failure { exit_code: bad_usage, message: e.unquoted() }
   }
 
-  parse(bytes.utf8_lossy().trim_prefix("\u{feff}")) catch e {
-    fail Failure { exit_code: invalid_input, message: "{file.text()}: {e.message}" }
-  }
+  parse(bytes.utf8_lossy().trim_prefix("\u{feff}")) catch e { fail invalid(file, e) }
 }
 
 fn save(options: Options, text: Str) {
@@ -55,9 +66,17 @@ fn run(options: Options) {
   settings = load(options.config, text => config.read(text))
   path = load(options.survey, text => survey.read(text))
   found = load(options.readings, text => study.read_readings(text, settings))
-  result = Study(found.well_name, found, path, settings)
+  title = options.title
+    else if found.well_name.is_empty() { file_name(options.readings) } else { found.well_name }
+  result = Study(title, found, path, settings)
+  output = if options.table {
+    report.as_text(result)
+  } else {
+    chart.draw(result) catch e { fail invalid(options.config, e) }
+  }
+
   for note in result.notes { print_message("note: {note}") }
-  save(options, report.as_text(result)) catch io.Error(e) {
+  save(options, output) catch io.Error(e) {
     fail Failure { exit_code: write_failed, message: e.unquoted() }
   }
 }

@@ -15,8 +15,7 @@ const readings_csv = """
   108,50,40
   """
 
-const team =
-  `{"cutoffs": [{"curve": "GR", "max": 60}, {"curve": "RT", "min": 10}], "min_thickness": 0.5}`
+const team: Str = embed "../test/team.json"
 
 const table = """
   Layer  Top MD  Base MD  Top TVD  Base TVD  Thickness (m)
@@ -26,7 +25,8 @@ const table = """
 
   """
 
-const inputs = "log -s survey -c team"
+const chart_inputs = "log -s survey -c team"
+const inputs = "log -s survey -c team --table"
 
 fn with_tool(scene: fn()) {
   files = [("log", readings_csv), ("survey", "MD,INC,AZI\n0,60,0\n200,60,0\n"), ("team", team)]
@@ -96,5 +96,26 @@ test "a reader that goes away ends the tool with 141" with scenarios {
     process = start_command(inputs)
     process.close_output()
     expect process.wait_for_exit(1m) == 141
+  })
+}
+
+test "draws a chart, named after the file unless it's given a title" with scenarios {
+  with_tool(() => {
+    drawn = run_command("./{chart_inputs}")
+    expect drawn.exit_code == 0 and drawn.stderr == ""
+    expect drawn.stdout.starts_with("<svg xmlns=") and drawn.stdout.ends_with("</svg>\n")
+    expect drawn.stdout.contains("<title>log</title>")
+    expect drawn.stdout.count("class='track'") == 2
+    expect run_command("{chart_inputs} --title <b>&").stdout
+      .contains("<title>&lt;b&gt;&amp;</title>")
+  })
+}
+
+test "a config with no tracks is enough for the table, but not for a chart" with scenarios {
+  with_tool(() => {
+    write_file("team", `{"cutoffs": [{"curve": "GR"}]}`)
+    expect run_command(inputs).exit_code == 0
+    expect run_command(chart_inputs)
+      == CommandResult { exit_code: 1, stderr: "welllog: team: a chart needs \"tracks\"\n" }
   })
 }

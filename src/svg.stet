@@ -1,9 +1,26 @@
 // Writes positions, which are in hundredths of a pixel, as SVG.
+import markup
 import ./wrap { Point }
 
 type Pixels = Decimal(2)
 
 pub fn px(hundredths: Int) -> Text { Pixels.units(hundredths).text().without_trailing_zeros() }
+
+pub fn label(x: Int, y: Int, class: Str, text: Str) -> Html {
+  "<text x='{px(x)}' y='{px(y)}' class='{class}'>{text}</text>\n"
+}
+
+pub fn rule(from: (Int, Int), to: (Int, Int), class: Str) -> Html {
+  "<path class='{class}' d='M{px(from.0)} {px(from.1)}L{px(to.0)} {px(to.1)}'/>\n"
+}
+
+pub fn rectangle(x: Int, y: Int, width: Int, height: Int, class: Str) -> Html {
+  "<rect class='{class}' x='{px(x)}' y='{px(y)}' width='{px(width)}' height='{px(height)}'/>\n"
+}
+
+pub fn group(x: Int, y: Int, class: Str, parts: [Html]) -> Html {
+  "<g class='{class}' transform='translate({px(x)} {px(y)})'>\n{parts}</g>\n"
+}
 
 // Builds the `d` attribute of a path.
 pub type Pen { pub readonly path: Text = "", at: Point? = none }

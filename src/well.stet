@@ -59,3 +59,19 @@ pub fn Well.new(take rows: List<Row>, survey: Survey, max_gap: Distance) -> Well
 
   Well { samples, max_gap, gaps, left_out }
 }
+
+// How far along the hole it first reached a vertical depth, if that's among the readings.
+pub fn Well.measured_at(self, vertical: Distance) -> Distance? {
+  index = @samples.partition_point(sample => sample.vertical < vertical)
+  below = try @samples.get(index)
+  if below.vertical == vertical { return below.measured }
+  if not below.is_joined { return none }
+  above = @samples[index - 1]
+  step: Distance = below.measured - above.measured
+  part = step.mul_div(
+    (vertical - above.vertical).units,
+    (below.vertical - above.vertical).units,
+    :half_up,
+  ) else panic("a part of a step is no longer than the step")
+  above.measured + part
+}

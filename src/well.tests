@@ -25,3 +25,9 @@ test "a hole that climbs is only counted again once it's deeper than before" {
     == [(0, false), (100, true), (500, false), (600, true)]
   expect (well.gaps, well.left_out) == (0, 3)
 }
+
+test "a vertical depth is traced back to the hole, where there are readings" {
+  well = well_of("0,60", [10, 11, 12, 20])
+  expect (well.measured_at(5), well.measured_at(5.75)) == (10, 11.5)
+  expect well.measured_at(each(4.9, 8, 10.1)) is none
+}

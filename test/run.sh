@@ -6,7 +6,7 @@ printf 'MD,GR\n10,40\n11,40\n12,40\n13,90\n' > log.csv
 printf 'MD,INC\n0,60\n20,60\n' > survey.csv
 echo '{"cutoffs": [{"curve": "GR", "max": 60}]}' > team.json
 
-"$PROGRAM" log.csv -s survey.csv -c team.json -o table.txt
+"$PROGRAM" log.csv -s survey.csv -c team.json --table -o table.txt
 grep -q '^Total  *1\.00$' table.txt
 
 code=0

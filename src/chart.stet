@@ -1,0 +1,137 @@
+// Puts the whole picture together: a heading, then the depths and the tracks side by side.
+// Positions are in hundredths of a pixel.
+import markup
+import ./axis { Axis }
+import ./input { Invalid }
+import ./study { Study }
+import ./svg { group, label, px, rectangle, rule }
+import ./track
+import ./wrap
+
+const style: Html = embed "style.html"
+
+const margin = 2000
+const gutter = 1200  // Without it, a curve would seem to run on into the next track.
+const depths_width = 12_800
+const line_height = 1700
+const character_width = 680  // This is a generous average, since the reader's font isn't known.
+
+// A line of the heading.
+data Line { class: Text, text: Text }
+
+fn heading(study: Study) -> List<Line> {
+  unit = study.config.depth_unit.name
+  [Line { class: "faint", text: "True vertical depth in {unit}, at 1:{study.config.depth_scale}" }]
+    + study.notes.map(note => Line { class: "note", text: note })
+}
+
+// A sample of each stroke, with what it means.
+fn key() -> List<Html> {
+  var parts = List<Html>(), x = 0
+  for (class, meaning) in [
+    ("on-scale", "on scale"),
+    ("wrapped", "wrapped once"),
+    ("wrapped-again", "wrapped again"),
+  ] {
+    parts.push("<path class='{class}' stroke='#222' d='M{px(x)} -4h26'/>\n")
+    parts.push(label(x + 3200, 0, "faint", meaning))
+    x += 4800 + meaning.size * character_width
+  }
+
+  parts.push("<path d='M{px(x)} -7l5 3l-5 3z'/>\n")
+  parts + [label(x + 1100, 0, "faint", "too far off scale to wrap")]
+}
+
+const key_width = 56_000
+
+// Each round vertical depth, with the distance along the hole at which it was first reached.
+fn depths(study: Study, axis: Axis, header: Int) -> List<Html> {
+  (measured_x, vertical_x) = (depths_width / 4, depths_width * 3 / 4 - 300)
+  unit = "({study.config.depth_unit.name})"
+  var parts: List<Html> = [
+    rectangle(0, -header, depths_width, header, "frame"),
+    rectangle(0, 0, depths_width, axis.height(), "frame"),
+    label(measured_x, 1500 - header, "middle faint", "MD"),
+    label(measured_x, 2900 - header, "middle faint small", unit),
+    label(vertical_x, 1500 - header, "middle strong", "TVD"),
+    label(vertical_x, 2900 - header, "middle small", unit),
+  ]
+
+  for tick in axis.ticks() {
+    y = axis.y(tick.depth)
+    parts.push(
+      rule((depths_width - if tick.is_major { 700 } else { 300 }, y), (depths_width, y), "frame")
+    )
+    if not tick.is_major { continue }
+    baseline = (y + 400).clamp(1200, axis.height() - 400)  // The end labels stay inside the frame.
+    parts.push(
+      label(vertical_x, baseline, "middle strong", tick.depth.text().without_trailing_zeros())
+    )
+    if study.well.measured_at(tick.depth) is some(measured) {
+      parts.push(label(measured_x, baseline, "middle faint", F64(measured).to_fixed(1)))
+    }
+  }
+
+  parts
+}
+
+// The columns, side by side, and how wide they are together.
+fn columns(study: Study, axis: Axis, header: Int) -> (List<Html>, Int) {
+  var parts: List<Html> = [group(0, 0, "depths", depths(study, axis, header))]
+  var x = depths_width + gutter, colors_used = 0
+  for each in study.config.tracks {
+    parts.push(group(x, 0, "track", track.draw(study, each, axis, header, colors_used)))
+    x += wrap.width + gutter
+    colors_used += each.curves.size
+  }
+
+  (parts, x)
+}
+
+pub fn draw(study: Study) -> Text {
+  header = study.config.tracks.map(each => track.header_height(each)).max()
+    else fail Invalid { message: "a chart needs \"tracks\"" }
+  samples = study.well.samples
+  axis = Axis(
+    samples[0].vertical,
+    samples[samples.size - 1].vertical,
+    study.config.depth_unit,
+    study.config.depth_scale,
+  )
+
+  var y = margin + 1600, width = max(key_width, study.title.char_count() * 2 * character_width)
+  var parts: List<Html> = [label(0, y, "title", study.title)]
+  y += 400
+  for line in heading(study) {
+    y += line_height
+    parts.push(label(0, y, line.class, line.text))
+    width = max(width, line.text.char_count() * character_width)
+  }
+
+  y += line_height
+  parts.push(group(0, y, "key", key()))
+
+  y += line_height + header
+  (body, body_width) = columns(study, axis, header)
+  parts.push(group(0, y, "columns", body))
+  y += axis.height()
+
+  document(
+    study.title,
+    max(width, body_width) + 2 * margin,
+    y + margin,
+    group(margin, 0, "chart", parts),
+  )
+}
+
+fn document(title: Str, width: Int, height: Int, content: Html) -> Text {
+  (wide, tall) = (px(width.round_up(100)), px(height.round_up(100)))
+  picture: Html = """
+    <svg xmlns='http://www.w3.org/2000/svg' width='{wide}' height='{tall}' viewBox='0 0 {wide} {tall}'>
+    <title>{title}</title>
+    {style}<rect width='100%' height='100%' fill='#fff'/>
+    {content}</svg>
+
+    """
+  picture.xml()
+}

@@ -1,0 +1,18 @@
+<style>
+text { font: 11px "DejaVu Sans", Verdana, sans-serif; fill: #222 }
+.title { font-size: 19px; font-weight: bold }
+.strong { font-weight: bold }
+.small { font-size: 9px }
+.faint { fill: #666 }
+.note { fill: #9a4a00 }
+.middle { text-anchor: middle }
+.end { text-anchor: end }
+.frame { fill: none; stroke: #333 }
+.minor { stroke: #e4e4e4; stroke-width: 0.6 }
+.major { stroke: #b4b4b4; stroke-width: 0.8 }
+.cutoff { stroke-width: 3; opacity: 0.18 }
+.on-scale, .wrapped, .wrapped-again { fill: none; stroke-width: 1.2; stroke-linejoin: round }
+.on-scale { stroke-linecap: round }
+.wrapped { stroke-dasharray: 4 2 }
+.wrapped-again { stroke-dasharray: 0.1 2.4; stroke-linecap: round; stroke-width: 1.4 }
+</style>
