@@ -27,7 +27,14 @@ fn is_color(text: Str) -> Bool {
 pub data Curve { curve: Text, left: F64, right: F64, color: Color?, unit: Text? }
 type Curves = List<Curve> where not it.is_empty(), "must have at least one curve"
 
-pub data Track { scale: scale.Kind = :linear, curves: Curves }
+// Fills the area where `curve` is drawn to the left of `left_of`.
+pub data Shading { curve: Text, left_of: Text, color: Color = "#ffd23f" }
+
+pub data Track { scale: scale.Kind = :linear, curves: Curves, shading: List<Shading> = [] }
+
+pub fn Track.find(self, name: Str) -> Size? {
+  @curves.find_where(curve => curve.curve.equals_no_case_ascii(name))
+}
 
 pub fn Track.scale_of(self, curve: Curve) -> Scale {
   Scale { kind: @scale, left: curve.left, right: curve.right }
@@ -37,6 +44,18 @@ fn Track.check(self, number: Int) {
   for curve in @curves {
     if @scale_of(curve).problem() is some(problem) {
       fail Invalid { message: "track {number}: {curve.curve}: {problem}" }
+    }
+  }
+
+  for shade in @shading {
+    for name in [shade.curve, shade.left_of] {
+      if @curves.count(curve => curve.curve.equals_no_case_ascii(name)) != 1 {
+        fail Invalid { message: "track {number}: to be shaded, {name} must be in the track once" }
+      }
+    }
+
+    if @find(shade.curve) == @find(shade.left_of) {
+      fail Invalid { message: "track {number}: {shade.curve} can't cross itself" }
     }
   }
 }

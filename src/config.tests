@@ -38,3 +38,16 @@ test track_refusal {
   `{"scale": "log", "curves": [{"curve": "RT", "left": 0, "right": 1}]}` => "track 1: RT: both ends of a log scale must be above zero"
   `{"curves": [{"curve": "RT", "left": 0, "right": 1, "color": "url(#a)"}]}` => `"tracks[0].curves[0].color": must be a color such as #1b7f3b`
 }
+
+fn shading_refusal(left_of: Str) -> Text {
+  curves = `[{"curve": "A", "left": 0, "right": 1}, {"curve": "B", "left": 0, "right": 1}]`
+  track_refusal(
+    `{"curves": ` + curves + `, "shading": [{"curve": "A", "left_of": "` + left_of + `"}]}`
+  )
+}
+
+test shading_refusal {
+  "b"  => "accepted"
+  "a"  => "track 1: A can't cross itself"
+  "GR" => "track 1: to be shaded, GR must be in the track once"
+}

@@ -119,3 +119,22 @@ test "a config with no tracks is enough for the table, but not for a chart" with
       == CommandResult { exit_code: 1, stderr: "welllog: team: a chart needs \"tracks\"\n" }
   })
 }
+
+test "shades the side of the crossing that the config asks for" with scenarios {
+  with_tool(() => {
+    write_file("log", "MD,A,B\n0,0,220\n5,220,0\n10,220,0")
+    write_file("survey", "MD,INC\n0,0")
+    write_file(
+      "team",
+      """
+        \{"cutoffs": [\{"curve": "A"}], "depth_unit": "ft", "depth_scale": 144, "tracks": [\{
+          "curves": [\{"curve": "B", "left": 0, "right": 220}, \{"curve": "A", "left": 0, "right": 220}],
+          "shading": [\{"curve": "A", "left_of": "B", "color": "#123456"}]
+        }]}
+        """,
+    )
+    drawn = run_command(chart_inputs).stdout
+    expect drawn.count("<polygon") == 1
+    expect drawn.contains("fill='#123456' points='0,0 110,20 110,20 220,0'")
+  })
+}

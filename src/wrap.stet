@@ -40,10 +40,14 @@ spec fn is_on_line(point: Point, lap: Int, a: Point, b: Point) -> Bool {
     and (a.x == b.x or error.abs() < (b.x - a.x).abs())
 }
 
+pub fn reaches(a: Point, b: Point, lap: Lap) -> Bool {
+  min(a.x, b.x) <= (lap + 1) * width and lap * width <= max(a.x, b.x)
+}
+
 // The point of the line from `near` to `far` that's in the lap and closest to `near`, moved onto
-// the track. The line has to reach that lap.
+// the track.
 pub fn enter(near: Point, far: Point, lap: Lap) -> Point {
-  require min(near.x, far.x) <= (lap + 1) * width and lap * width <= max(near.x, far.x)
+  require reaches(near, far, lap)
   claim is_on_line(result, lap, near, far) and is_on_line(result, lap, far, near)
   claim result.x == (near.x - lap * width).clamp(0, width)
   claim if result.x + lap * width == near.x { result.y == near.y }
