@@ -1,8 +1,12 @@
-// Puts the whole picture together: a heading, then the depths and the tracks side by side.
-// Positions are in hundredths of a pixel.
+// Puts the whole picture together: a heading, then the depths, tracks and flags side by side, and
+// then the table of layers. Positions are in hundredths of a pixel.
 import markup
 import ./axis { Axis }
+import ./config { NamedCutoff }
+import ./flags
 import ./input { Invalid }
+import ./layers
+import ./report
 import ./study { Study }
 import ./svg { group, label, px, rectangle, rule }
 import ./track
@@ -19,10 +23,29 @@ const character_width = 680  // This is a generous average, since the reader's f
 // A line of the heading.
 data Line { class: Text, text: Text }
 
+fn describe(cutoff: NamedCutoff) -> Text {
+  match (cutoff.min, cutoff.max) {
+    (some(low), some(high)) => "{low} ≤ {cutoff.curve} ≤ {high}"
+    (some(low), none) => "{cutoff.curve} ≥ {low}"
+    (none, some(high)) => "{cutoff.curve} ≤ {high}"
+    (none, none) => "{cutoff.curve} is present"
+  }
+}
+
 fn heading(study: Study) -> List<Line> {
   unit = study.config.depth_unit.name
-  [Line { class: "faint", text: "True vertical depth in {unit}, at 1:{study.config.depth_scale}" }]
-    + study.notes.map(note => Line { class: "note", text: note })
+  count = study.layers.size.with_noun("qualifying layer", "qualifying layers")
+  conditions = study.config.cutoffs.map(cutoff => describe(cutoff)).join(", ")
+  lines: List<Line> = [
+    Line { class: "thickness", text: "Total {layers.total(study.layers)} {unit} in {count}" },
+    Line {
+      class: "plain",
+      text: "Cutoffs: {conditions}, thickness ≥ {study.config.min_thickness} {unit}",
+    },
+    Line { class: "faint", text: "True vertical depth in {unit}, at 1:{study.config.depth_scale}" },
+  ]
+
+  lines + study.notes.map(note => Line { class: "note", text: note })
 }
 
 // A sample of each stroke, with what it means.
@@ -39,10 +62,12 @@ fn key() -> List<Html> {
   }
 
   parts.push("<path d='M{px(x)} -7l5 3l-5 3z'/>\n")
-  parts + [label(x + 1100, 0, "faint", "too far off scale to wrap")]
+  parts.push(label(x + 1100, 0, "faint", "too far to wrap"))
+  parts.push("<path class='cutoff' stroke='#222' d='M{px(x + 13_000)} -10v12'/>\n")
+  parts + [label(x + 13_800, 0, "faint", "cutoff")]
 }
 
-const key_width = 56_000
+const min_width = 63_000  // This has room for the key and the table.
 
 // Each round vertical depth, with the distance along the hole at which it was first reached.
 fn depths(study: Study, axis: Axis, header: Int) -> List<Html> {
@@ -85,7 +110,29 @@ fn columns(study: Study, axis: Axis, header: Int) -> (List<Html>, Int) {
     colors_used += each.curves.size
   }
 
-  (parts, x)
+  parts.push(group(x, 0, "flags", flags.draw(study, axis, header)))
+  (flags.bands(study, axis, x, "band") + parts, x + flags.width)
+}
+
+const cell_width = 10_400
+
+// Returns the table, and its height.
+fn layer_table(study: Study) -> (List<Html>, Int) {
+  rows = report.rows(study)
+  var parts = List<Html>(), y = 0
+  for index, row in rows {
+    if index == 1 or index == rows.size - 1 {
+      parts.push(rule((0, y + 500), (row.size * cell_width, y + 500), "major"))
+    }
+
+    y += line_height
+    class = if index == 0 or index == rows.size - 1 { "end strong" } else { "end" }
+    for column, cell in row {
+      if not cell.is_empty() { parts.push(label((column + 1) * cell_width, y, class, cell)) }
+    }
+  }
+
+  (parts, y)
 }
 
 pub fn draw(study: Study) -> Text {
@@ -99,7 +146,7 @@ pub fn draw(study: Study) -> Text {
     study.config.depth_scale,
   )
 
-  var y = margin + 1600, width = max(key_width, study.title.char_count() * 2 * character_width)
+  var y = margin + 1600, width = max(min_width, study.title.char_count() * 2 * character_width)
   var parts: List<Html> = [label(0, y, "title", study.title)]
   y += 400
   for line in heading(study) {
@@ -114,7 +161,10 @@ pub fn draw(study: Study) -> Text {
   y += line_height + header
   (body, body_width) = columns(study, axis, header)
   parts.push(group(0, y, "columns", body))
-  y += axis.height()
+  y += flags.height(study, axis) + line_height
+  (table_parts, table_height) = layer_table(study)
+  parts.push(group(0, y, "table", table_parts))
+  y += table_height
 
   document(
     study.title,

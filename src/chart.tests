@@ -1,0 +1,106 @@
+// These tests read the finished SVG back, as its reader would.
+import ./config
+import ./survey
+
+const team: Str = embed "../test/team.json"
+
+// At 1:200, this is how many pixels a meter takes.
+const meter = 96.0 / 0.0254 / 200.0
+
+fn chart_of(rows: [Text], inclination: Int) -> Text {
+  settings = config.read(team)
+  found = study.read_readings("MD,GR,RT\n{rows.join("\n")}", settings)
+  draw(Study("Test", found, survey.read("MD,INC\n0,{inclination}\n999,{inclination}"), settings))
+}
+
+fn after(text: Str, mark: Str) -> Str { text.cut_text(mark).1 else panic("{mark} isn't there") }
+fn between(text: Str, start: Str, end: Str) -> Str { after(text, start).cut_text(end).0 }
+fn number(text: Str) -> F64 { text.to_float() else panic("{text} isn't a number") }
+
+fn hundredths(text: Str) -> Int {
+  text.replace(".", "").to_int() else panic("{text} isn't a length")
+}
+
+fn elements(text: Str, class: Str) -> List<Str> {
+  text.lines().filter(line => line.contains("class='{class}'"))
+}
+
+type Inclination = Int where 0 <= it <= 89
+
+test "the labels, the table and both totals agree exactly" (
+  beds: List<(u8, Bool)>,
+  inclination: Inclination,
+) {
+  var rows: List<Text> = ["0,99,20"]
+  for (size, is_sand) in beds.first_items(30) {
+    for _ in 0..size % 16 {
+      rows.push("{F64(rows.size) * 0.1524},{if is_sand { 30 } else { 99 }},20")
+    }
+  }
+
+  drawn = chart_of(rows, inclination)
+  labels = elements(between(drawn, "class='flags'", "</g>"), "thickness")
+    .map(line => hundredths(between(line, ">", " m<")))
+  expect labels.all(thickness => thickness >= 50)
+  expect elements(drawn, "flag").size == labels.size
+  expect hundredths(between(drawn, ">Total ", " m in")) == labels.sum()
+
+  table_text = after(drawn, "class='table'")
+  cells = elements(table_text, "end").map(line => hundredths(between(line, ">", "<")))
+  expect cells.chunks(6).map(row => row[5]) == labels
+  expect cells.chunks(6).map(row => row[4] - row[3]) == labels
+  expect hundredths(between(after(table_text, ">Total</text>"), ">", "<")) == labels.sum()
+}
+
+test "a flag is level with its rock" {
+  drawn = chart_of(["0,99,20", "2,30,20", "4,30,20", "6,30,20", "8,30,9"], 60)
+  [flag] = elements(drawn, "flag") else panic("there's one layer")
+  expect (number(between(flag, " y='", "'")) - meter).abs() < 0.02
+  expect (number(between(flag, " height='", "'")) - 2.0 * meter).abs() < 0.02
+  expect drawn.contains(">Total 2.00 m in 1 qualifying layer<")
+  expect drawn.contains(">Cutoffs: GR ≤ 60, RT ≥ 10, thickness ≥ 0.50 m<")
+}
+
+type Gamma = Int where -400 <= it <= 600
+type Gammas = List<Gamma?> where 1 <= it.size <= 12
+
+// Whether a spot on the gamma track, in that stroke, is on the line between two readings.
+fn is_on_curve(gammas: [Gamma?], class: Str, x: F64, y: F64) -> Bool {
+  laps: List<Int> = match class {
+    "on-scale" => [0]
+    "wrapped" => [-1, 1]
+    else => [-3, -2, 2, 3]
+  }
+
+  for end in 1..gammas.size {
+    (some(a), some(b)) = (gammas[end - 1], gammas[end]) else continue
+    part = y / meter - F64(end - 1)
+    expected = (F64(a) + F64(b - a) * part) / 150.0 * 220.0
+    slack = 0.02 + F64(b - a).abs() * 0.002  // Heights are rounded to a hundredth of a pixel.
+    if -0.001 <= part <= 1.001
+        and laps.any(lap => (x + F64(lap) * 220.0 - expected).abs() <= slack) {
+      return true
+    }
+  }
+
+  false
+}
+
+test "every line that's drawn follows the readings, in the right stroke" (gammas: Gammas) {
+  rows = List.filled_by(gammas.size, at => "{at},{gammas[at].map(value => "{value}") else ""},20")
+  curve = between(chart_of(rows, 0), "class='curve'", "</g>")
+  for class in ["on-scale", "wrapped", "wrapped-again"] {
+    for path in elements(curve, class) {
+      for run in between(path, " d='M", "'").split('M') {
+        points = run.split('L').map(pair => pair.split(' ').map(word => number(word)))
+        for end in 1..points.size {
+          for part in [0.0, 0.3, 0.5, 1.0] {
+            x = points[end - 1][0] * (1.0 - part) + points[end][0] * part
+            y = points[end - 1][1] * (1.0 - part) + points[end][1] * part
+            expect -0.001 <= x <= 220.001 and is_on_curve(gammas, class, x, y)
+          }
+        }
+      }
+    }
+  }
+}
