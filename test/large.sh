@@ -1,0 +1,17 @@
+#!/bin/sh
+# Charts a million readings, in a hole as long as the program allows, with 10,000 survey stations.
+set -e
+
+# Of every 100 readings, 51 are sand, which makes a layer that's 5 along the hole and 2.5 thick.
+awk 'BEGIN {
+  print "MD,GR,RT,RXO,CALI,RHOB,NPHI"
+  for (i = 1; i <= 1000000; i++) {
+    sand = (i - 1) % 100 <= 50
+    printf "%.1f,%d,%d,9,8.5,%s\n", i / 10, sand ? 30 : 140 + i % 20, 1990 + i % 20, sand ? "2.2,0.1" : "2.6,0.5"
+  }
+}' > log.csv
+awk 'BEGIN { print "MD,INC,AZI"; for (i = 0; i <= 10000; i++) print i * 10 ",60,45" }' > survey.csv
+
+"$PROGRAM" log.csv -s survey.csv -c "$(dirname "$0")/../example/team.json" -o chart.svg
+grep -q '>Total 25000.00 m in 10,000 qualifying layers<' chart.svg
+test "$(tail -n 1 chart.svg)" = '</svg>'
