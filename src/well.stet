@@ -36,6 +36,10 @@ pub fn usual_max_gap(rows: [Row]) -> Distance {
 }
 
 pub fn Well.new(take rows: List<Row>, survey: Survey, max_gap: Distance) -> Well {
+  // No reading is dropped without being counted.
+  claim result.samples.size + result.left_out == (old rows).size
+  claim result.max_gap == max_gap
+
   var samples = List<Sample>(), gaps = 0, left_out = 0, was_left_out = false
   for row in take rows {
     vertical = survey.vertical_depth(row.measured)
