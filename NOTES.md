@@ -17,3 +17,18 @@
 5. A curve never draws a false line: not across its track when it wraps, and not over missing data.
 6. A curve that's off scale is never drawn in the stroke of one that's on scale.
 7. Shading appears only where the chosen curves have crossed.
+
+## Other rules
+- Depths are read to four decimal places, and must be within 100,000 of the surface.
+- A layer's top and base are rounded to a hundredth. Its thickness is their difference, and that is
+  what's compared with the minimum. A layer with no thickness, as in a level hole, never counts.
+- No curve or layer joins the readings on either side of those that were left out for climbing.
+- Readings whose depths repeat or change direction are refused, and so is a curve that the config
+  names but the file lacks or has twice. Columns that the config doesn't name aren't read.
+- A survey that starts below depth zero is tied to a vertical hole at zero. Past either end of a
+  survey, the hole goes straight on. A survey that reverses between two stations is refused.
+- A value that's exactly on either end of a scale doesn't wrap.
+- A track's grid follows its first curve.
+- Labels of thin layers move apart so as not to overlap, and each has a line to its layer.
+- A chart that would be over 10,000,000 pixels tall is refused.
+- The output never replaces one of the inputs.
