@@ -30,5 +30,6 @@
 - A value that's exactly on either end of a scale doesn't wrap.
 - A track's grid follows its first curve.
 - Labels of thin layers move apart so as not to overlap, and each has a line to its layer.
-- A chart that would be over 10,000,000 pixels tall is refused.
+- A chart that would be over 10,000,000 pixels tall is refused, and so is a `depth_scale` at which
+  no well could be seen.
 - The output never replaces one of the inputs.

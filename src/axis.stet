@@ -33,15 +33,15 @@ fn drawn_size(distance: Distance, unit: DepthUnit, ratio: Int) -> Int {
 // of those make a round number to label.
 fn grid_step(unit: DepthUnit, ratio: Int) -> Distance {
   var decade: Distance = 0.001
-  loop {
+  while decade <= Distance(depth.max_depth) {
     for step in [decade, decade * 2] {
-      if drawn_size(step, unit, ratio) >= min_grid_spacing or step >= Distance(depth.max_depth) {
-        return step
-      }
+      if drawn_size(step, unit, ratio) >= min_grid_spacing { return step }
     }
 
     decade = decade * 10
   }
+
+  fail Invalid { message: "even the deepest well would be too small to see, so lower depth_scale" }
 }
 
 // The axis runs from a labeled depth at or above `shallowest` to one at or below `deepest`.

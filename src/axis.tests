@@ -15,9 +15,18 @@ test "the chart is true to scale at 96 pixels to the inch" {
 
 expect Axis(0, 100_000, :m, 1) fails Invalid { .. }
 
-type Ratio = Int where it >= 80  // Any well fits at these scales.
+expect Axis(0, 10, :ft, 223_372_807) fails Invalid { .. }
+
+type Ratio = Int where it >= 80  // No well is too tall at these scales.
 
 test "any well has its place on the axis" (a: Depth, b: Depth, unit: DepthUnit, ratio: Ratio) {
+  // Beyond these, even 200,000 units of depth take less than 12 pixels.
+  if ratio > (if unit == :m { 63_018_383 } else { 19_208_003 }) {
+    expect Axis(min(a, b), max(a, b), unit, ratio) fails Invalid { .. }
+    return
+  }
+
   axis = Axis(min(a, b), max(a, b), unit, ratio)
+  expect axis.height() >= 5000
   expect axis.y(min(a, b)) <= axis.y(max(a, b)) <= axis.height()
 }
