@@ -3,6 +3,7 @@ import ./depth { Distance }
 // The readings are 10 pixels apart, and a value is its own distance across the track in pixels.
 fn drawn(values: [F64?]) -> List<Text> {
   samples = List.filled_by(values.size, index => Sample {
+    row: index,
     measured: Distance(index * 10),
     vertical: Distance(index * 10),
     is_joined: index > 0,

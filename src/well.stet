@@ -4,6 +4,7 @@ import ./readings { Row }
 import ./survey { Survey }
 
 pub data Sample {
+  row: Size,  // the position of its reading among all of them, for the claims
   measured: Depth,
   vertical: Depth,
   is_joined: Bool,  // false if readings are missing between this sample and the one before
@@ -21,10 +22,14 @@ pub type Well {
     every j in i..@samples.size { @samples[i].vertical <= @samples[j].vertical }
   }
 
-  // Samples are never joined over a gap.
-  claim every i in 1..@samples.size {
-    if @samples[i].is_joined { @samples[i].measured - @samples[i - 1].measured <= @max_gap }
+  // Samples are joined just if no reading was left out between them, and the step isn't a gap.
+  claim every i in 0..@samples.size {
+    @samples[i].is_joined == (i > 0 and follows(@samples[i], @samples[i - 1], @max_gap))
   }
+
+spec fn follows(sample: Sample, previous: Sample, max_gap: Distance) -> Bool {
+  sample.row == previous.row + 1 and sample.measured - previous.measured <= max_gap
+}
 
 // One and a half times the median step, which allows for jitter but notices one lost row.
 pub fn usual_max_gap(rows: [Row]) -> Distance {
@@ -36,12 +41,43 @@ pub fn usual_max_gap(rows: [Row]) -> Distance {
 }
 
 pub fn Well.new(take rows: List<Row>, survey: Survey, max_gap: Distance) -> Well {
+  spec logged = old rows
+
+  // A sample has its own reading's values, at the depth that the survey gives for that reading.
+  claim every sample in result.samples {
+    sample.row < logged.size
+      and sample.measured == logged[sample.row].measured
+      and identical(sample.values, logged[sample.row].values)
+      and sample.vertical == survey.vertical_depth(sample.measured)
+  }
+
+  // The readings keep their order, and none is used twice.
+  claim every i in 0..result.samples.size {
+    every j in i + 1..result.samples.size { result.samples[i].row < result.samples[j].row }
+  }
+
+  // A reading is left out only if the hole has already been deeper.
+  claim every at in 0..logged.size {
+    any sample in result.samples {
+      sample.row == at
+        or (sample.row < at and sample.vertical > survey.vertical_depth(logged[at].measured))
+    }
+  }
+
   // No reading is dropped without being counted.
-  claim result.samples.size + result.left_out == (old rows).size
+  claim result.samples.size + result.left_out == logged.size
   claim result.max_gap == max_gap
 
   var samples = List<Sample>(), gaps = 0, left_out = 0, was_left_out = false
-  for row in take rows {
+  for index, row in take rows {
+    invariant if samples.last() is some(last) {
+      last.row < index and was_left_out == (last.row + 1 < index)
+    }
+
+    invariant every i in 0..samples.size {
+      samples[i].is_joined == (i > 0 and follows(samples[i], samples[i - 1], max_gap))
+    }
+
     vertical = survey.vertical_depth(row.measured)
     var is_joined = false
     if samples.last() is some(previous) {
@@ -57,7 +93,14 @@ pub fn Well.new(take rows: List<Row>, survey: Survey, max_gap: Distance) -> Well
       }
     }
 
-    samples.push(Sample { measured: row.measured, vertical, is_joined, values: take row.values })
+    samples.push(Sample {
+      row: index,
+      measured: row.measured,
+      vertical,
+      is_joined,
+      values: take row.values,
+    })
+
     was_left_out = false
   }
 
