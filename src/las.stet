@@ -1,6 +1,6 @@
 // Reads the Log ASCII Standard, versions 1.2 and 2.0, with or without wrapped rows.
 import ./input { Invalid, at_line }
-import ./readings { Collector, Readings }
+import ./readings { Collector, Readings, has_no_null, runs_down }
 
 // A header line has the form `NAME.UNIT  VALUE : DESCRIPTION`.
 data Field { name: Str, unit: Str, value: Str, description: Str }
@@ -76,6 +76,10 @@ fn read_header(lines: [Str]) -> (Header, Size) {
 }
 
 pub fn read(text: Str, curves: [Text], null_values: [F64]) -> Readings {
+  claim if succeeds {
+    runs_down(result.rows) and has_no_null(result.rows, null_values)
+  }
+
   lines = text.trim_suffix("\u{1a}").lines()  // Files from DOS end with this mark.
   (header, start) = read_header(lines)
   var nulls = copy null_values

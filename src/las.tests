@@ -1,3 +1,4 @@
+import ./depth { Depth, Distance }
 import ./readings { Row }
 
 const sample = """
@@ -65,4 +66,30 @@ test refusal {
   sample.replace("45.5", "45 5")         => "line 16: expected 3 values, but found 4"
   wrapped() + "\n101.0"                  => "the last row is incomplete"
   wrapped().replace("45.5", "")          => "line 19: a wrapped row must begin with its depth on a line of its own"
+}
+
+test "comments and blank lines among the readings are skipped" {
+  expect read_both(sample.replace("100.5\t", "# 100.2 1 1\n\n100.5\t")).rows == expected_rows
+}
+
+type Logged = List<(u8, i16?, i16?)> where it.size > 0
+
+test "any readings come back as they were written, in each format and direction" (
+  logged: Logged,
+  is_upward: Bool,
+) {
+  var rows = List<Row>(), lines = List<Text>(), measured: Depth = -20
+  for (step, gamma, resistivity) in logged.first_items(40) {
+    measured += Distance.units((Int(step) + 1) * 1524)
+    values: List<F64?> = [resistivity.map(n => F64(n) / 100.0 + 0.001), gamma.map(n => F64(n))]
+    rows.push(Row { measured, values })
+    lines.push("{measured},{values[1] else -999.25},{values[0] else -999.25}")
+  }
+
+  if is_upward { lines.reverse() }
+  written = lines.join("\n")
+  header = sample.cut_text("~A").0 + "~A\n"
+  expect read_both(header + written.replace(",", " ")).rows == rows
+  expect read_both(header.replace("NO  :", "YES :") + written.replace(",", "\n")).rows == rows
+  expect readings.read_csv("MD,GR,RT\n{written}", ["RT", "GR"], [-999.25]).rows == rows
 }

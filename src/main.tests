@@ -138,3 +138,39 @@ test "shades the side of the crossing that the config asks for" with scenarios {
     expect drawn.contains("fill='#123456' points='0,0 110,20 110,20 220,0'")
   })
 }
+
+// Sand from 1 to 5, with this gamma at 3. The cutoff on gamma has only a max, which any null is
+// under.
+fn total_with_gamma(gamma: Str, header: Str) -> Text {
+  rows = "1,30,20\n2,30,20\n3,{gamma},20\n4,30,20\n5,30,20"
+  write_file("log", header + if header == csv_header { Text(rows) } else { rows.replace(",", " ") })
+  run_command(inputs).stdout.words().last() else panic("there's no table")
+}
+
+const csv_header = "MD,GR,RT\n"
+const las_header = "~W\nNULL. -1.5 :\n~C\nDEPT.M :\nGR. :\nRT. :\n~A\n"
+
+test "no usual null passes a cutoff, even if a LAS file names another" with scenarios {
+  with_tool(() => {
+    for header in [csv_header, las_header] {
+      for null in ["-999.25", "-999", "-999.0", "-9999", "-9999.000", "NaN"] {
+        expect total_with_gamma(null, header) == "1.00"
+      }
+
+      expect total_with_gamma("-998", header) == "2.00"
+    }
+
+    expect total_with_gamma("-1.5", las_header) == "1.00"
+    expect total_with_gamma("-1.5", csv_header) == "2.00"
+  })
+}
+
+test "null_values takes the place of the usual nulls" with scenarios {
+  with_tool(() => {
+    write_file("team", team.replace("0.5", `0.5, "null_values": [0]`))
+    for header in [csv_header, las_header] {
+      expect total_with_gamma("0", header) == "1.00"
+      expect total_with_gamma("-999", header) == "2.00"
+    }
+  })
+}

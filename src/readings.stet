@@ -12,14 +12,35 @@ pub data Readings {
   well_name: Text = "",
 }
 
+// No null is taken for a measurement.
+pub spec fn has_no_null(rows: [Row], null_values: [F64]) -> Bool {
+  every row in rows {
+    every value in row.values {
+      if value is some(number) {
+        every null in null_values { number != null }
+      }
+    }
+  }
+}
+
+pub spec fn runs_down(rows: [Row]) -> Bool {
+  every i in 1..rows.size { rows[i - 1].measured < rows[i].measured }
+}
+
+spec fn runs_up(rows: [Row]) -> Bool {
+  every i in 1..rows.size { rows[i - 1].measured > rows[i].measured }
+}
+
 // Collects the wanted curves from a file's rows. Other columns aren't read, so they can hold text.
 pub type Collector {
   pub readonly depth_column: Size,
   pub readonly columns: List<Size>,
   curves: List<Text>,
-  null_values: List<F64>,
+  pub readonly null_values: List<F64>,
   rows: List<Row>,
 }
+  claim has_no_null(@rows, @null_values)
+  claim runs_down(@rows) or runs_up(@rows)
 
 pub fn Collector.new(header: [Text], curves: [Text], null_values: [F64]) -> Collector {
   Collector {
@@ -56,6 +77,8 @@ pub fn Collector.add_row(edit self, cells: [Text], line: Int) {
 fn is_downward(rows: [Row]) -> Bool { rows[0].measured < rows[1].measured }
 
 pub fn Collector.finish(take self) -> List<Row> {
+  claim if succeeds { runs_down(result) and has_no_null(result, old @null_values) }
+
   var rows = take @rows
   if rows.is_empty() { fail Invalid { message: "there are no readings" } }
   if rows.size >= 2 and not is_downward(rows) { rows.reverse() }
@@ -63,6 +86,10 @@ pub fn Collector.finish(take self) -> List<Row> {
 }
 
 pub fn read_csv(text: Str, curves: [Text], null_values: [F64]) -> Readings {
+  claim if succeeds {
+    runs_down(result.rows) and has_no_null(result.rows, null_values)
+  }
+
   var reader = input.open_csv(text)
   var collector = Collector(reader.names, curves, null_values)
   while input.next_row(edit reader) { collector.add_row(reader.row, reader.line) }

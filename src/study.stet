@@ -4,7 +4,7 @@ import ./depth { Depth }
 import ./input { Invalid }
 import ./las
 import ./layers { Layer }
-import ./readings { Readings }
+import ./readings { Readings, has_no_null, runs_down }
 import ./survey { Survey }
 import ./well { Well }
 
@@ -18,6 +18,10 @@ pub data Study {
 }
 
 pub fn read_readings(text: Str, config: Config) -> Readings {
+  claim if succeeds {
+    runs_down(result.rows) and has_no_null(result.rows, config.null_values)
+  }
+
   found = if las.is_las(text) {
     las.read(text, config.curves(), config.null_values)
   } else {
