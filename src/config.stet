@@ -95,9 +95,18 @@ pub fn Config.curves(self) -> List<Text> {
 }
 
 pub fn Config.column(self, curve: Str) -> Size {
+  claim result < @curves().size and @curves()[result] == curve.upper_ascii()
+
   @curves().find(curve.upper_ascii()) else panic("every curve that's named is read")
 }
 
 pub fn Config.cutoffs_by_column(self) -> List<Cutoff> {
+  claim result.size == @cutoffs.size
+  claim every i in 0..result.size {
+    result[i].column == @column(@cutoffs[i].curve)
+      and identical(result[i].min, @cutoffs[i].min)
+      and identical(result[i].max, @cutoffs[i].max)
+  }
+
   @cutoffs.map(cutoff => Cutoff { column: @column(cutoff.curve), min: cutoff.min, max: cutoff.max })
 }

@@ -21,7 +21,7 @@ pub fn rounded(depth: Depth) -> Length {
   Length.units((depth.units + 50).floor_div(100))
 }
 
-spec fn is_good(sample: Sample, cutoffs: [Cutoff]) -> Bool {
+pub spec fn is_good(sample: Sample, cutoffs: [Cutoff]) -> Bool {
   every cutoff in cutoffs {
     cutoff.column < sample.values.size
       and sample.values[cutoff.column] is some(value)
@@ -31,9 +31,26 @@ spec fn is_good(sample: Sample, cutoffs: [Cutoff]) -> Bool {
 }
 
 // Every sample from `first` to `last` is good, and no readings are missing between them.
-spec fn is_good_stretch(samples: [Sample], cutoffs: [Cutoff], first: Int, last: Int) -> Bool {
+pub spec fn is_good_stretch(samples: [Sample], cutoffs: [Cutoff], first: Int, last: Int) -> Bool {
   0 <= first <= last < samples.size and every i in first..=last {
     is_good(samples[i], cutoffs) and (i == first or samples[i].is_joined)
+  }
+}
+
+// Each good stretch that's thick enough is inside one of the layers.
+pub spec fn misses_none(
+  layers: [Layer],
+  samples: [Sample],
+  cutoffs: [Cutoff],
+  minimum: Length,
+) -> Bool {
+  every first in 0..samples.size {
+    every last in first..samples.size {
+      thickness = rounded(samples[last].vertical) - rounded(samples[first].vertical)
+      if is_good_stretch(samples, cutoffs, first, last) and thickness >= minimum and thickness > 0 {
+        any layer in layers { layer.first <= first and last <= layer.last }
+      }
+    }
   }
 }
 
@@ -65,14 +82,7 @@ pub fn pick(well: Well, cutoffs: [Cutoff], minimum: Length) -> List<Layer> {
   }
 
   // No good rock that's thick enough is missed, or split between layers.
-  claim every first in 0..samples.size {
-    every last in first..samples.size {
-      thickness = rounded(samples[last].vertical) - rounded(samples[first].vertical)
-      if is_good_stretch(samples, cutoffs, first, last) and thickness >= minimum and thickness > 0 {
-        any layer in result { layer.first <= first and last <= layer.last }
-      }
-    }
-  }
+  claim misses_none(result, samples, cutoffs, minimum)
 
   var layers = List<Layer>(), next = 0
   while next < well.samples.size {

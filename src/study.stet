@@ -1,10 +1,12 @@
 // All that's known about one well, ready to print or draw.
+part proofs/study
+
 import ./config { Config, DepthUnit }
-import ./depth { Depth }
+import ./depth { Depth, Distance }
 import ./input { Invalid }
 import ./las
 import ./layers { Layer }
-import ./readings { Readings, has_no_null, runs_down }
+import ./readings { Readings, Row, has_no_null, runs_down }
 import ./survey { Survey }
 import ./well { Well }
 
@@ -62,15 +64,118 @@ fn notes_on(well: Well, survey_end: Depth, logged_end: Depth, unit: Str) -> List
   notes
 }
 
+// Every measurement that the team has a cutoff for is present, and within its limits.
+spec fn qualifies(row: Row, config: Config) -> Bool {
+  every cutoff in config.cutoffs {
+    column = config.column(cutoff.curve)
+    column < row.values.size
+      and row.values[column] is some(value)
+      and (if cutoff.min is some(low) { value >= low })
+      and (if cutoff.max is some(high) { value <= high })
+  }
+}
+
+// The readings from `first` to `last` all qualify, and no step between them is a gap.
+spec fn is_good_rock(
+  rows: [Row],
+  config: Config,
+  max_gap: Distance,
+  first: Int,
+  last: Int,
+) -> Bool {
+  0 <= first <= last < rows.size and every at in first..=last {
+    qualifies(rows[at], config)
+      and (at == first or rows[at].measured - rows[at - 1].measured <= max_gap)
+  }
+}
+
+// At none of the readings from `first` to `last` has the hole already been deeper.
+spec fn is_first_pass(rows: [Row], survey: Survey, first: Int, last: Int) -> Bool {
+  0 <= first <= last < rows.size and every at in first..=last {
+    every before in 0..at {
+      survey.vertical_depth(rows[before].measured) <= survey.vertical_depth(rows[at].measured)
+    }
+  }
+}
+
+spec fn is_thick_enough(top: Depth, base: Depth, config: Config) -> Bool {
+  thickness = layers.rounded(base) - layers.rounded(top)
+  thickness >= config.min_thickness and thickness > 0
+}
+
+spec fn deserves_flag(
+  rows: [Row],
+  survey: Survey,
+  config: Config,
+  max_gap: Distance,
+  first: Int,
+  last: Int,
+) -> Bool {
+  is_good_rock(rows, config, max_gap, first, last)
+    and is_first_pass(rows, survey, first, last)
+    and is_thick_enough(
+      survey.vertical_depth(rows[first].measured),
+      survey.vertical_depth(rows[last].measured),
+      config,
+    )
+}
+
+// One layer has all of the readings from `first` to `last`.
+spec fn is_flagged(logged: Well, picked: [Layer], first: Int, last: Int) -> Bool {
+  any layer in picked {
+    layer.first <= layer.last < logged.samples.size
+      and logged.samples[layer.first].row <= first
+      and last <= logged.samples[layer.last].row
+  }
+}
+
 pub fn Study.new(title: Str, take found: Readings, survey: Survey, config: Config) -> Study {
+  spec rows = (old found).rows
+  spec samples = result.well.samples
+
+  claim if config.max_gap is some(limit) { result.well.max_gap == limit }
+
+  // Nobody is sent to a layer with a bad or missing reading anywhere along its part of the hole, or
+  // to one that the survey makes thinner than the team's minimum.
+  claim every layer in result.layers {
+    (first, last) = (samples[layer.first].row, samples[layer.last].row)
+    is_good_rock(rows, config, result.well.max_gap, first, last)
+      and layer.top == layers.rounded(survey.vertical_depth(rows[first].measured))
+      and layer.base == layers.rounded(survey.vertical_depth(rows[last].measured))
+      and layer.base - layer.top >= config.min_thickness
+  }
+
+  // No good rock that's thick enough is missed or split, on the hole's first pass through it.
+  claim every first in 0..rows.size {
+    every last in first..rows.size {
+      if deserves_flag(rows, survey, config, result.well.max_gap, first, last) {
+        is_flagged(result.well, result.layers, first, last)
+      }
+    }
+  }
+
   logged_end = found.rows[found.rows.size - 1].measured
   max_gap = config.max_gap else well.usual_max_gap(found.rows)
   logged = Well(take found.rows, survey, max_gap)
+  cutoffs = config.cutoffs_by_column()
+  picked = layers.pick(logged, cutoffs, config.min_thickness)
+  prove stands_for(logged, rows, config, cutoffs) and keeps_order(logged.samples)
+  proof stretches_are_good_rock(logged, rows, config, cutoffs)
+  prove every first in 0..rows.size {
+    every last in first..rows.size {
+      if deserves_flag(rows, survey, config, max_gap, first, last) {
+        is_flagged(logged, picked, first, last)
+      }
+    }
+  } by {
+    good_rock_is_picked(logged, rows, config, cutoffs, picked, first, last)
+  }
+
   Study {
     title,
     config,
     units: found.units,
-    layers: layers.pick(logged, config.cutoffs_by_column(), config.min_thickness),
+    layers: picked,
     notes: notes_on(logged, survey.end(), logged_end, config.depth_unit.name),
     well: logged,
   }
