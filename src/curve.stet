@@ -10,6 +10,22 @@ import ./wrap { Height, Lap, Plot, Point, width }
 pub data Trace { plots: List<Plot>, beyond: List<(Side, Height)> }
 
 pub fn Trace.new(samples: [Sample], column: Size, scale: Scale, axis: Axis) -> Trace {
+  claim result.plots.size == samples.size
+
+  // A curve breaks wherever the readings do.
+  claim every i in 0..samples.size { result.plots[i].is_joined == samples[i].is_joined }
+
+  // There's a point just for a value that's present and can be placed, at its own sample's depth.
+  claim every i in 0..samples.size {
+    if samples[i].values[column] is some(value) and scale.place(value) is :at(x) {
+      result.plots[i].point is some(point)
+        and point.x == x
+        and point.y == axis.y(samples[i].vertical)
+    } else {
+      result.plots[i].point is none
+    }
+  }
+
   var trace = Trace { plots: [], beyond: [] }
   for sample in samples {
     y = axis.y(sample.vertical)
@@ -33,6 +49,8 @@ table stroke_class(lap: Lap) -> Str {
   -1 or 1 => "wrapped"
   else    => "wrapped-again"
 }
+
+claim every lap: Lap { (stroke_class(lap) == "on-scale") == (lap == 0) }
 
 fn lines(plots: [Plot], color: Str) -> List<Html> {
   var pens = Map<Lap, Pen>()

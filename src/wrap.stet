@@ -67,6 +67,8 @@ spec fn is_true_to(stroke: Stroke, plots: [Plot]) -> Bool {
     and is_on_line(stroke.to, stroke.lap, a, b)
     and stroke.from.x == (a.x - stroke.lap * width).clamp(0, width)
     and stroke.to.x == (b.x - stroke.lap * width).clamp(0, width)
+    and (if stroke.from.x + stroke.lap * width == a.x { stroke.from.y == a.y })
+    and (if stroke.to.x + stroke.lap * width == b.x { stroke.to.y == b.y })
     and (if 0 <= a.x <= width and 0 <= b.x <= width { stroke.lap == 0 })
 }
 
