@@ -13,14 +13,25 @@ pub type Axis {
   pub readonly top: Distance,
   pub readonly bottom: Distance,
   step: Distance,  // between grid lines
-  unit: DepthUnit,
-  ratio: Int,
+  pub readonly unit: DepthUnit,
+  pub readonly ratio: Int,
 }
 
 // A horizontal grid line. The major ones are labeled.
 pub data Tick { depth: Distance, is_major: Bool }
 
+// Enlarged `ratio` times, the size on paper is the distance, to within a hundredth of a pixel. A
+// hundredth is 254/96 micrometers, and a distance has 10,000 parts to the unit.
+spec fn is_true_to_scale(hundredths: Int, distance: Distance, unit: DepthUnit, ratio: Int) -> Bool {
+  real = distance.units * unit.micrometers * 96
+  hundredth = ratio * 254 * 10_000
+  (hundredths * hundredth - real).abs() <= hundredth
+}
+
 fn drawn_size(distance: Distance, unit: DepthUnit, ratio: Int) -> Int {
+  require ratio >= 1
+  claim is_true_to_scale(result, distance, unit, ratio)
+
   full_size = distance.units.mul_div(
     unit.micrometers * hundredths_per_inch,
     Distance(1).units * micrometers_per_inch,
@@ -46,6 +57,9 @@ fn grid_step(unit: DepthUnit, ratio: Int) -> Distance {
 
 // The axis runs from a labeled depth at or above `shallowest` to one at or below `deepest`.
 pub fn Axis.new(shallowest: Distance, deepest: Distance, unit: DepthUnit, ratio: Int) -> Axis {
+  claim if succeeds { result.top <= shallowest and deepest <= result.bottom }
+  claim if succeeds { result.unit == unit and result.ratio == ratio }
+
   step = grid_step(unit, ratio)
   major = step * 5
   top = major * shallowest.units.floor_div(major.units)
@@ -60,6 +74,7 @@ pub fn Axis.new(shallowest: Distance, deepest: Distance, unit: DepthUnit, ratio:
 
 pub fn Axis.y(self, vertical: Distance) -> Height {
   require @top <= vertical <= @bottom
+  claim is_true_to_scale(result, vertical - @top, @unit, @ratio)
 
   drawn_size(vertical - @top, @unit, @ratio)
 }
