@@ -1,5 +1,7 @@
 // These tests read the finished SVG back, as its reader would.
 import ./config
+import ./made_up { MadeUp }
+import ./picture { is_near }
 import ./survey
 
 const team: Str = embed "../test/team.json"
@@ -103,4 +105,51 @@ test "every line that's drawn follows the readings, in the right stroke" (gammas
       }
     }
   }
+}
+
+test "the TVD labels are true to the stated scale, and level with each track's grid" (
+  well: MadeUp,
+) {
+  page = well.chart()
+  (marks, ruler) = (page.depth_marks("middle strong"), page.ruler())
+  expect marks.all(mark => is_near(mark.y, ruler.y(mark.depth)))
+  expect ruler.first.depth <= well.vertical(0) + 0.0001
+  expect ruler.last.depth >= well.vertical(well.readings.size - 1) - 0.0001
+
+  inches = (ruler.last.depth - ruler.first.depth)
+    * if well.unit == :m { 1.0 / 0.0254 } else { 12.0 }
+  expect is_near(ruler.last.y - ruler.first.y, inches * 96.0 / F64(well.zoom.ratio))
+  expect page.source.contains(">True vertical depth in {well.unit.name}, at 1:{well.zoom.ratio}<")
+
+  for track in ["track 1", "track 2"] {
+    level = page.find(track, "major").map(rule => rule.line()).filter(((a, b)) => a.y == b.y)
+    expect level.map(((left, _)) => left.y) == marks.map(mark => mark.y)
+  }
+}
+
+test "an MD label gives the length of hole at its depth, wherever there are readings" (
+  well: MadeUp,
+) {
+  page = well.chart()
+  labels = page.depth_marks("middle faint")
+  for mark in page.depth_marks("middle strong") {
+    along = mark.depth / well.slope()
+    label = labels.first_where(label => label.y == mark.y)
+    if label is some(found) { expect (found.depth - along).abs() <= 0.051 }
+    for at in 1..well.readings.size {
+      if well.measured(at - 1) + 0.001 < along < well.measured(at) - 0.001 {
+        expect (label is not none) == well.is_joined(at)
+      }
+    }
+  }
+}
+
+test "each heading in the column of depths is over its own labels" {
+  page = picture.draw("MD,GR,RT\n20,1,1\n30,1,1", "0,60", team)
+  labels = page.shapes.filter(shape => shape.column == "depths" and not shape.text().is_empty())
+  expect labels
+      .group_by(label => label.attribute("x"))
+      .values()
+      .map(column => column.map(label => label.text()).join(" "))
+    == ["MD (m) 20.0 30.0", "TVD (m) 10 15"]
 }

@@ -1,0 +1,131 @@
+// Reads a finished chart as a person would: by what's on the page, and where. It shares no code
+// with the modules that draw it.
+import ./chart
+import ./config
+import ./study { Study }
+import ./survey
+
+// A place on the page, in pixels from its top left corner.
+pub data Spot { x: F64, y: F64 }
+
+// `column` is the class of the group that it's in, with a number for a track, as in "track 2".
+pub data Shape { source: Text, column: Text, origin: Spot }
+
+pub data Picture { source: Text, shapes: List<Shape> }
+
+// A chart's positions are each rounded to a hundredth of a pixel.
+pub fn is_near(a: F64, b: F64) -> Bool { (a - b).abs() <= 0.03 }
+
+fn number(text: Str) -> F64 { text.to_float() else panic("{text} isn't a number") }
+
+fn between(text: Str, start: Str, end: Str) -> Text? {
+  (try text.cut_text(start).1).cut_text(end).0
+}
+
+pub fn Shape.attribute(self, name: Str) -> Text { between(@source, " {name}='", "'") else "" }
+pub fn Shape.class(self) -> Text { @attribute("class") }
+pub fn Shape.size(self, name: Str) -> F64 { number(@attribute(name)) }
+pub fn Shape.text(self) -> Text { between(@source, ">", "</text>") else "" }
+pub fn Shape.number(self) -> F64 { number(@text()) }
+
+fn Shape.place(self, x: Str, y: Str) -> Spot {
+  Spot { x: @origin.x + number(x), y: @origin.y + number(y) }
+}
+
+// Where a label's baseline is anchored, or a rectangle's top left corner.
+pub fn Shape.spot(self) -> Spot { @place(@attribute("x"), @attribute("y")) }
+
+// The straight lines that a path draws.
+pub fn Shape.lines(self) -> List<(Spot, Spot)> {
+  var path = @attribute("d"), lines = List<(Spot, Spot)>(), pen = @origin
+  for letter in ["M", "L", "H", "V", "h"] { path = path.replace(letter, ";{letter}") }
+  for command in path.split(';').filter(command => not command.is_empty()) {
+    to = match (command[0], command[1..].words().list()) {
+      ('M' | 'L', [x, y]) => @place(x, y)
+      ('H', [x]) => Spot { ..pen, x: @origin.x + number(x) }
+      ('V', [y]) => Spot { ..pen, y: @origin.y + number(y) }
+      ('h', [x]) => Spot { ..pen, x: pen.x + number(x) }
+      else => panic("{command} isn't a straight line")
+    }
+
+    if command[0] != 'M' { lines.push((pen, to)) }
+    pen = to
+  }
+
+  lines
+}
+
+pub fn Shape.line(self) -> (Spot, Spot) {
+  [only] = @lines() else panic("{@source} isn't one line")
+  only
+}
+
+pub fn Picture.new(source: Str) -> Picture {
+  var groups: List<Shape> = [Shape { source: "", column: "", origin: Spot { x: 0.0, y: 0.0 } }]
+  var shapes = List<Shape>(), tracks = 0
+  for line in source.lines() {
+    var shape = Shape { ..groups[groups.size - 1], source: line }
+    if line == "</g>" {
+      _ = groups.pop()
+    } else if line.starts_with("<g ") {
+      if between(line, "translate(", ")") is some(shift) and shift.words().list() is [x, y] {
+        shape.origin = shape.place(x, y)
+        if shape.class() == "track" { tracks += 1 }
+        shape.column = if shape.class() == "track" { "track {tracks}" } else { shape.class() }
+      }
+
+      groups.push(shape)
+    } else {
+      shapes.push(shape)
+    }
+  }
+
+  Picture { source, shapes }
+}
+
+pub fn draw(readings: Str, stations: Str, team: Str) -> Picture {
+  settings = config.read(team)
+  found = study.read_readings(readings, settings)
+  Picture(chart.draw(Study("Test", found, survey.read("MD,INC\n{stations}"), settings)))
+}
+
+pub fn Picture.find(self, column: Str, class: Str) -> List<Shape> {
+  @shapes.filter(shape => shape.column == column and shape.class() == class)
+}
+
+// The lower of a column's two frames. The other is around its header.
+pub fn Picture.body(self, column: Str) -> Shape {
+  @find(column, "frame")
+      .filter(shape => shape.source.starts_with("<rect"))
+      .max_by(frame => frame.spot().y)
+    else panic("{column} has no frame")
+}
+
+// A label in the column of depths, and how far down the page the long tick beside it is.
+pub data Mark { depth: F64, y: F64 }
+
+pub fn Picture.depth_marks(self, class: Str) -> List<Mark> {
+  ticks = @find("depths", "frame")
+    .flat_map(shape => shape.lines())
+    .filter(((from, to)) => to.x - from.x > 5.0)
+  top = @body("depths").spot().y
+  @find("depths", class).filter(label => label.spot().y > top).map(label => {
+    middle = label.spot().y - 4.0
+    (tick, _) =
+      ticks.min_by(((from, _)) => (from.y - middle).abs()) else panic("there are no ticks")
+    if (tick.y - middle).abs() > 8.03 { panic("{label.source} isn't beside a tick") }
+    Mark { depth: label.number(), y: tick.y }
+  })
+}
+
+// Finds a vertical depth on the page, from the first and last of the TVD labels.
+pub data Ruler { first: Mark, last: Mark }
+
+pub fn Picture.ruler(self) -> Ruler {
+  marks = @depth_marks("middle strong")
+  Ruler { first: marks[0], last: marks[marks.size - 1] }
+}
+
+pub fn Ruler.y(self, depth: F64) -> F64 {
+  @first.y + (depth - @first.depth) / (@last.depth - @first.depth) * (@last.y - @first.y)
+}
