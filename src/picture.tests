@@ -60,6 +60,13 @@ pub fn Shape.line(self) -> (Spot, Spot) {
   only
 }
 
+pub fn Shape.corners(self) -> List<Spot> {
+  @attribute("points").words().map(pair => {
+    (x, some(y)) = pair.cut(',') else panic("{pair} isn't a point")
+    @place(x, y)
+  })
+}
+
 pub fn Picture.new(source: Str) -> Picture {
   var groups: List<Shape> = [Shape { source: "", column: "", origin: Spot { x: 0.0, y: 0.0 } }]
   var shapes = List<Shape>(), tracks = 0
