@@ -1,7 +1,7 @@
 // These tests read the finished SVG back, as its reader would.
 import ./config
 import ./made_up { MadeUp }
-import ./picture { is_near }
+import ./picture { Picture, is_near }
 import ./survey
 
 const team: Str = embed "../test/team.json"
@@ -152,4 +152,64 @@ test "each heading in the column of depths is over its own labels" {
       .values()
       .map(column => column.map(label => label.text()).join(" "))
     == ["MD (m) 20.0 30.0", "TVD (m) 10 15"]
+}
+
+fn plain_page() -> Picture { picture.draw("MD,GR,RT\n1,30,20\n2,30,20", "0,0", team) }
+
+fn amount(style: Map<Text, Text>, name: Str) -> F64 { number(style.get(name) else "1") }
+
+// How long a dash looks, and the space after it. A round end sticks out by half the line's width.
+fn dash_and_space(style: Map<Text, Text>) -> (F64, F64) {
+  pattern = style.get("stroke-dasharray") else panic("the stroke is solid")
+  [dash, space] =
+    pattern.words().map(word => number(word)) else panic("{pattern} isn't two lengths")
+  ends = if style.has("stroke-linecap") { amount(style, "stroke-width") } else { 0.0 }
+  (dash + ends, space - ends)
+}
+
+test "a curve is solid on scale, dashed once it wraps, and dotted when it wraps again" {
+  page = plain_page()
+  expect not page.style("on-scale").has("stroke-dasharray")
+  (dash, after_dash) = dash_and_space(page.style("wrapped"))
+  (dot, after_dot) = dash_and_space(page.style("wrapped-again"))
+  expect 3.0 <= dash <= 8.0 and after_dash >= 1.5
+  expect 1.0 <= dot <= 2.0 and after_dot >= 0.9
+}
+
+// A path that's filled, as it is by default, would be closed by a false line.
+test "a curve is a visible line in its own color, and is never filled" {
+  style = plain_page().style(each("on-scale", "wrapped", "wrapped-again"))
+  expect style.get("fill") == "none" and not style.has("stroke")
+  expect amount(style, "stroke-width") >= 1.0 and amount(style, "stroke-opacity") >= 0.4
+}
+
+test "flags and shading show, and are paler where they're behind the curves or have wrapped" {
+  page = plain_page()
+  opacity = ["flag", "shade", "shade-wrapped", "band"].map(
+    class => amount(page.style(class), "fill-opacity")
+  )
+  expect opacity[0] > opacity[1]
+    and opacity[1] >= opacity[2] * 2.0
+    and opacity[2] > opacity[3] > 0.0
+  expect page.style("flag").get("fill") is some(color) and color.starts_with("#")
+  expect page.style("frame").get("fill") == "none"
+}
+
+test "the key has each stroke beside its meaning" {
+  samples = plain_page().shapes
+    .filter(shape => shape.column == "key")
+    .chunks(2)
+    .map(pair => "{pair[0].class()}: {pair[1].text()}")
+  expect samples == [
+    "on-scale: on scale",
+    "wrapped: wrapped once",
+    "wrapped-again: wrapped again",
+    ": too far to wrap",
+    "cutoff: cutoff",
+  ]
+}
+
+test "what was assumed is noted on the chart" {
+  expect plain_page().find("chart", "note").map(note => note.text())
+    == ["The survey ends at 0 m. Below that, the hole is taken to go straight on."]
 }

@@ -136,3 +136,23 @@ pub fn Picture.ruler(self) -> Ruler {
 pub fn Ruler.y(self, depth: F64) -> F64 {
   @first.y + (depth - @first.depth) / (@last.depth - @first.depth) * (@last.y - @first.y)
 }
+
+// What the chart's style sheet sets for a class. Of two rules, the later one wins.
+pub fn Picture.style(self, class: Str) -> Map<Text, Text> {
+  sheet = between(@source, "<style>", "</style>") else panic("there's no style sheet")
+  var settings = Map<Text, Text>()
+  for rule in sheet.split('}').filter(rule => not rule.is_blank()) {
+    (selectors, some(block)) = rule.cut('{') else panic("{rule} isn't a rule")
+    names = selectors.split(',').map(selector => selector.trim())
+    if not names.all(name => name == "text" or (name.starts_with(".") and not name.has(' '))) {
+      panic("this reader doesn't know the selector {selectors}")
+    }
+
+    if not names.has(".{class}") { continue }
+    for setting in block.split(';') {
+      if setting.cut(':') is (name, some(value)) { settings[name.trim()] = value.trim() }
+    }
+  }
+
+  settings
+}
