@@ -36,8 +36,8 @@ to the left of the second, and may have a `color` too.
 
 ## Reading the chart
 - A layer runs from its first passing reading to its last, so a lone reading isn't one.
-- A curve that leaves its track goes on from the opposite edge, dashed, and dotted if it wraps again.
-  Its shading wraps with it, in a paler color.
+- A curve that leaves its track goes on from the opposite edge, paler and dashed, or dotted if it
+  wraps again. Its shading wraps with it, and is paler too.
 - A value that would wrap more than nine times, or is zero or less on a log scale, is an arrow at the
   edge. A reading with no neighbor to join is a dot.
 - If the survey ends early, the readings have gaps or the hole climbs, a note says so, on the chart

@@ -176,6 +176,13 @@ test "a curve is solid on scale, dashed once it wraps, and dotted when it wraps 
   expect 1.0 <= dot <= 2.0 and after_dot >= 0.9
 }
 
+// Dashes run together where a noisy curve is drawn small, and a short piece has no room for one.
+test "a wrapped curve is paler too, so it still differs where its dashes don't show" {
+  page = plain_page()
+  expect amount(page.style("on-scale"), "stroke-opacity") == 1.0
+  expect amount(page.style(each("wrapped", "wrapped-again")), "stroke-opacity") <= 0.6
+}
+
 // A path that's filled, as it is by default, would be closed by a false line.
 test "a curve is a visible line in its own color, and is never filled" {
   style = plain_page().style(each("on-scale", "wrapped", "wrapped-again"))

@@ -19,6 +19,7 @@ text { font: 11px "DejaVu Sans", Verdana, sans-serif; fill: #222 }
 .shade-wrapped { fill-opacity: 0.25 }
 .on-scale, .wrapped, .wrapped-again { fill: none; stroke-width: 1.2; stroke-linejoin: round }
 .on-scale { stroke-linecap: round }
+.wrapped, .wrapped-again { stroke-opacity: 0.55 }
 .wrapped { stroke-dasharray: 4 2 }
 .wrapped-again { stroke-dasharray: 0.1 2.4; stroke-linecap: round; stroke-width: 1.4 }
 </style>
