@@ -49,19 +49,12 @@ fn unit_vector(inclination: Int, azimuth: Int) -> [F64; 3] {
   [tilt.sin() * bearing.cos(), tilt.sin() * bearing.sin(), tilt.cos()]
 }
 
-// The model walks down the hole in short straight steps, turning at a steady rate.
-test "matches a walk along the arc" (
-  a: (Inclination, Azimuth),
-  b: (Inclination, Azimuth),
-  along: Along,
-) {
+// Walks the first part of an arc that's 100 long, in short straight steps, turning at a steady
+// rate. Returns how far it went down, or none if the directions are opposite.
+fn walk(a: (Inclination, Azimuth), b: (Inclination, Azimuth), along: Int) -> F64? {
   (from, to) = (unit_vector(a.0, a.1), unit_vector(b.0, b.1))
   cosine = from[0] * to[0] + from[1] * to[1] + from[2] * to[2]
-  rows = "0,{a.0},{a.1}\n100,{b.0},{b.1}"
-  if cosine < -1.0 + 1e-9 {
-    expect vertical(rows, 0) fails Invalid { .. }
-    return
-  }
+  if cosine < -1.0 + 1e-9 { return none }
 
   sideways = [0, 1, 2].map(axis => to[axis] - cosine * from[axis])
   sine = sideways[0].hypot(sideways[1]).hypot(sideways[2])
@@ -72,5 +65,51 @@ test "matches a walk along the arc" (
     walked += 0.1 * (from[2] * angle.cos() + sideways_down * angle.sin())
   }
 
-  expect (F64(vertical(rows, depth.Distance(along))) - walked).abs() < 0.0002
+  walked
+}
+
+fn check_arc(a: (Inclination, Azimuth), b: (Inclination, Azimuth), along: Along) {
+  rows = "0,{a.0},{a.1}\n100,{b.0},{b.1}"
+  if walk(a, b, along) is some(walked) {
+    expect (F64(vertical(rows, depth.Distance(along))) - walked).abs() < 0.0002
+  } else {
+    expect vertical(rows, 0) fails Invalid { .. }
+  }
+}
+
+test "matches a walk along the arc" (
+  a: (Inclination, Azimuth),
+  b: (Inclination, Azimuth),
+  along: Along,
+) {
+  check_arc(a, b, along)
+}
+
+test "a turn that's all but a reversal is followed, and a reversal is refused" {
+  check_arc((60, 10), (each(119, 120, 121), 190), each(0, 37, 100))
+}
+
+// No two of these are opposite. That refusal is tested above.
+type Downward = Int where 0 <= it <= 89
+type Stations = List<(Downward, Azimuth)> where 1 <= it.size <= 5
+
+test "matches a walk past many stations, from the surface and on beyond the last" (
+  stations: Stations,
+  along: Along,
+) {
+  rows = List.filled_by(stations.size, at => "{(at + 1) * 100},{stations[at].0},{stations[at].1}")
+  var from: (Inclination, Azimuth) = (0, 0), reached = 0.0
+  for at in 0..=stations.size {
+    (inclination, azimuth) = stations[min(at, stations.size - 1)]
+    expected = reached + (walk(from, (inclination, azimuth), along) else panic("it never reverses"))
+    found = vertical(rows.join("\n"), depth.Distance(at * 100 + along))
+    expect (F64(found) - expected).abs() < 0.0002
+    reached += walk(from, (inclination, azimuth), 100) else panic("it never reverses")
+    from = (inclination, azimuth)
+  }
+}
+
+test "the azimuth counts, under any of its names" {
+  name = each("AZI", "AZIM", "AZ", "AZM", "azimuth")
+  expect read("MD,INC,{name}\n0,60,0\n100,60,180").vertical_depth(100) == 82.6993
 }
