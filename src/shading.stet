@@ -14,20 +14,64 @@ fn span_at(left: Plot, right: Plot) -> Span? {
   Span { y: a.y, left: a.x, right: b.x }
 }
 
+spec fn is_between(span: Span, a: Span, b: Span) -> Bool {
+  min(a.y, b.y) <= span.y <= max(a.y, b.y)
+    and min(a.left, b.left) <= span.left <= max(a.left, b.left)
+}
+
 // Where the curves meet, between a span where they've crossed and one where they haven't.
 fn meeting(crossed: Span, other: Span) -> Span {
+  require crossed.is_crossed() and not other.is_crossed()
+  claim result.left == result.right and is_between(result, crossed, other)
+
   gap = crossed.right - crossed.left
   closing = gap + other.left - other.right
   x = crossed.left + (other.left - crossed.left) * gap / closing
   Span { y: crossed.y + (other.y - crossed.y) * gap / closing, left: x, right: x }
 }
 
+// The area from `top` to `base` is within the step that ends at reading number `end`. That step
+// isn't a gap, both curves are present at both of its ends, and they've crossed at one at least.
+spec fn is_in_crossing(top: Span, base: Span, left: [Plot], right: [Plot], end: Int) -> Bool {
+  1 <= end < min(left.size, right.size)
+    and left[end].is_joined
+    and span_at(left[end - 1], right[end - 1]) is some(above)
+    and span_at(left[end], right[end]) is some(below)
+    and (above.left < above.right or below.left < below.right)
+    and is_edge(top, above, below)
+    and is_edge(base, below, above)
+}
+
+// An area's edge is at the reading if the curves have crossed there, and otherwise it's a point.
+spec fn is_edge(edge: Span, reading: Span, other: Span) -> Bool {
+  if reading.left < reading.right {
+    edge == reading
+  } else {
+    edge.left == edge.right and is_between(edge, reading, other)
+  }
+}
+
 // Each lobe is one unbroken area between the curves, from the top down.
 fn lobes(left: [Plot], right: [Plot]) -> List<List<Span>> {
   require left.size == right.size
 
+  // Shading is only where the curves have crossed, and never over a gap or a missing reading.
+  claim every lobe in result {
+    every i in 1..lobe.size {
+      any end in 1..left.size { is_in_crossing(lobe[i - 1], lobe[i], left, right, end) }
+    }
+  }
+
   var found = List<List<Span>>(), open_at: Int? = none
   for end in 1..left.size {
+    invariant if open_at is some(at) {
+      1 <= at < end
+        and found.size > 0
+        and found[found.size - 1].size > 0
+        and span_at(left[at], right[at]) is some(span)
+        and if span.left < span.right { found[found.size - 1].last() == span }
+    }
+
     if not left[end].is_joined { continue }
     above = span_at(left[end - 1], right[end - 1]) else continue
     below = span_at(left[end], right[end]) else continue
