@@ -174,3 +174,25 @@ test "null_values takes the place of the usual nulls" with scenarios {
     }
   })
 }
+
+test "the output never replaces any of the inputs" with scenarios {
+  with_tool(() => {
+    for name in ["log", "survey", "team"] {
+      before = read_file(name)
+      expect run_command("{chart_inputs} -o {name}")
+        == CommandResult { exit_code: 2, stderr: "welllog: --out is one of the inputs\n" }
+      expect read_file(name) == before
+    }
+  })
+}
+
+test "a well with no good rock has a total of zero, and a chart is named after a LAS file's well"
+    with scenarios {
+  with_tool(() => {
+    write_file("log", las_header.replace("~C", "WELL. Tern 7 :\n~C") + "1 90 20\n2 90 20")
+    drawn = run_command(chart_inputs).stdout
+    expect drawn.contains(">Total 0.00 m in 0 qualifying layers<")
+      and not drawn.contains("class='flag'")
+    expect drawn.contains("<title>Tern 7</title>")
+  })
+}

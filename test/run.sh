@@ -13,3 +13,12 @@ code=0
 "$PROGRAM" missing.csv -s survey.csv -c team.json 2> err || code=$?
 test "$code" = 2
 grep -q 'no such file or folder' err
+
+# An input isn't replaced under another name either.
+cp survey.csv kept.csv
+ln -s survey.csv link.csv
+code=0
+"$PROGRAM" log.csv -s survey.csv -c team.json --table -o link.csv 2> err || code=$?
+test "$code" = 2
+grep -q 'is one of the inputs' err
+cmp survey.csv kept.csv
