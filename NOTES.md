@@ -23,11 +23,14 @@
 - A layer's top and base are rounded to a hundredth. Its thickness is their difference, and that is
   what's compared with the minimum. A layer with no thickness, as in a level hole, never counts.
 - No curve or layer joins the readings on either side of those that were left out for climbing.
+- With an even number of steps, the default `max_gap` goes by the shorter of the middle two.
 - Readings whose depths repeat or change direction are refused, and so is a curve that the config
   names but the file lacks or has twice. Columns that the config doesn't name aren't read.
 - A survey that starts below depth zero is tied to a vertical hole at zero. Past either end of a
   survey, the hole goes straight on. A survey that reverses between two stations is refused.
-- A value that's exactly on either end of a scale doesn't wrap.
+- A value that's on either end of a scale, to the nearest hundredth of a pixel, doesn't wrap.
+- A lone reading's dot is hollow if it has wrapped. An arrow that would mostly cover the one above
+  it is left out.
 - A track's grid follows its first curve.
 - Labels of thin layers move apart so as not to overlap, and each has a line to its layer.
 - A chart that would be over 10,000,000 pixels tall is refused, and so is a `depth_scale` at which

@@ -220,3 +220,29 @@ test "what was assumed is noted on the chart" {
   expect plain_page().find("chart", "note").map(note => note.text())
     == ["The survey ends at 0 m. Below that, the hole is taken to go straight on."]
 }
+
+test "the table reads across in rows, under headings in the team's unit" {
+  in_feet = team.replace("0.5", `0.5, "depth_unit": "ft"`)
+  page = picture.draw("MD,GR,RT\n10,30,20\n12,30,20", "0,60", in_feet)
+  cells = page.shapes.filter(shape => shape.column == "table" and not shape.text().is_empty())
+  expect cells
+      .group_by(cell => cell.attribute("y"))
+      .values()
+      .map(row => row.map(cell => cell.text()).join("|"))
+    == [
+      "Layer|Top MD|Base MD|Top TVD|Base TVD|Thickness (ft)",
+      "1|10.00|12.00|5.00|6.00|1.00",
+      "Total|1.00",
+    ]
+
+  expect cells.group_by(cell => cell.attribute("x")).values().map(column => column.size)
+    == [3, 2, 2, 2, 2, 3]
+  expect page.source.contains(">Total 1.00 ft in 1 qualifying layer<")
+}
+
+test "labels are anchored where they're placed, and a cutoff's mark doesn't look like a curve" {
+  page = plain_page()
+  expect ["middle", "end"].all(class => page.style(class).get("text-anchor") == class)
+  expect 0.1 <= amount(page.style("cutoff"), "opacity") <= 0.3
+  expect amount(page.style("cutoff"), "stroke-width") >= 2.5
+}

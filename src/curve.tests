@@ -64,3 +64,7 @@ test "arrows point off their own side, and are thinned out where they'd cover ea
     "<path class='beyond' fill='red' d='M220 3l5 3l-5 3z'/>",
   ]
 }
+
+test "a dot that has wrapped from the left is hollow too" {
+  expect drawn([-10.0]) == ["<circle cx='210' cy='0' r='1.6' stroke='red' fill='none'/>"]
+}

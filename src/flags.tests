@@ -97,6 +97,7 @@ test "the page is large enough for all that's on it, even many thin layers' labe
   expect labels.size == 40 and labels.all(text => column.spot().y < text.spot().y < bottom)
   expect page.find("table", "end strong").all(cell => bottom < cell.spot().y < sheet.size("height"))
   expect column.spot().x + column.size("width") < sheet.size("width")
+  expect sheet.attribute("viewBox") == "0 0 {sheet.size("width")} {sheet.size("height")}"
 
   frames = ["depths", "track 1", "track 2", "track 3", "flags"].map(name => page.body(name))
   for at in 1..frames.size {

@@ -196,3 +196,31 @@ test "a well with no good rock has a total of zero, and a chart is named after a
     expect drawn.contains("<title>Tern 7</title>")
   })
 }
+
+test "a LAS file is read only if its depth unit is the team's, however it's spelled"
+    with scenarios {
+  with_tool(() => {
+    spellings = [
+      ("M", "m"),
+      ("METRES", "m"),
+      ("meters", "m"),
+      ("F", "ft"),
+      ("FT", "ft"),
+      ("Feet", "ft"),
+    ]
+    for unit in ["m", "ft"] {
+      write_file("team", team.replace("0.5", "0.5, \"depth_unit\": \"{unit}\""))
+      for (spelling, meaning) in spellings {
+        write_file("log", las_header.replace("DEPT.M", "DEPT.{spelling}") + "1 30 20")
+        expect run_command(inputs).exit_code == if meaning == unit { 0 } else { 1 }
+      }
+    }
+  })
+}
+
+test "a survey that ends at the last reading needs no note" with scenarios {
+  with_tool(() => {
+    write_file("survey", "MD,INC\n0,60\n108,60")
+    expect run_command(inputs) == CommandResult { stdout: table }
+  })
+}

@@ -115,12 +115,19 @@ pub fn Picture.depth_marks(self, class: Str) -> List<Mark> {
   ticks = @find("depths", "frame")
     .flat_map(shape => shape.lines())
     .filter(((from, to)) => to.x - from.x > 5.0)
-  top = @body("depths").spot().y
+  body = @body("depths")
+  top = body.spot().y
   @find("depths", class).filter(label => label.spot().y > top).map(label => {
     middle = label.spot().y - 4.0
     (tick, _) =
       ticks.min_by(((from, _)) => (from.y - middle).abs()) else panic("there are no ticks")
-    if (tick.y - middle).abs() > 8.03 { panic("{label.source} isn't beside a tick") }
+
+    // The labels at the ends are moved inside the frame.
+    is_at_end = tick.y == top or is_near(tick.y, top + body.size("height"))
+    if not is_near(max((tick.y - middle).abs() - if is_at_end { 8.0 } else { 0.0 }, 0.0), 0.0) {
+      panic("{label.source} isn't beside a tick")
+    }
+
     Mark { depth: label.number(), y: tick.y }
   })
 }

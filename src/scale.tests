@@ -6,6 +6,7 @@ fn placed(scale: Scale, value: F64) -> Place { scale.place(value) }
 
 test placed {
   gamma, 0.0                                         => :at(0)
+  gamma, -0.001                                      => :at(0)
   gamma, 150.0                                       => :at(width)
   gamma, 225.0                                       => :at(width * 3 / 2)
   gamma, 1500.0                                      => :at(width * 10)

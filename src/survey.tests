@@ -36,6 +36,8 @@ test refusal {
   "MD,INC\n-1,0"                 => "line 2: a station's depth can't be negative"
   "MD,INC\n1e9,0"                => "line 2: the depth must be within 100,000 of the surface"
   "MD,INC\n0,181"                => "line 2: the inclination must be 0 to 180 degrees"
+  "MD,INC,AZI\n0,5,361"          => "line 2: the azimuth must be 0 to 360 degrees"
+  "MD,INC,AZI\n0,5,-999.25"      => "line 2: the azimuth must be 0 to 360 degrees"
   "MD,INC,AZI\n0,5,"             => "line 2: the azimuth is \"\", which isn't a number"
   "MD,INC,AZI\n0,90,0\n9,90,180" => "line 3: the hole can't reverse between two stations"
 }

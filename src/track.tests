@@ -100,6 +100,8 @@ test "each cutoff that's on scale is marked where its curve's header puts it" {
     marks =
       page.find(legend.track, "cutoff").filter(mark => mark.attribute("stroke") == legend.color)
     expect is_upright_at(marks, limits.map(limit => legend.x(limit)))
+    height = page.body(legend.track).size("height")
+    expect marks.map(mark => mark.line()).all(((top, base)) => is_near(base.y - top.y, height))
   }
 
   expect page.source.contains(
@@ -124,6 +126,17 @@ test "a log grid has its lines and labels at the decades" {
   expect labels.map(label => label.text()) == ["1", "10", "100", "1000"]
   expect labels.all(label => is_near(label.spot().x, legend.x(label.number())))
   expect is_upright_at(page.find("track 2", "major"), labels.map(label => label.spot().x))
+}
+
+test "a track's grid follows its first curve" {
+  two_scales =
+    team.replace(`"right": 2000}`, `"right": 2000}, {"curve": "RXO", "left": 1, "right": 50}`)
+  page = picture.draw("MD,RT,RXO,NPHI,GR\n1,1,1,1,1", "0,0", two_scales)
+  legend = legend_of(page, "RT")
+  expect is_upright_at(
+    page.find("track 2", "major"),
+    [1.0, 10.0, 100.0, 1000.0].map(value => legend.x(value)),
+  )
 }
 
 fn along(line: (Spot, Spot), part: F64) -> Spot {

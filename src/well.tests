@@ -38,6 +38,7 @@ test "a level stretch is traced back to where it begins" {
 
 test "the usual step is the median, whichever steps come first" {
   expect usual_max_gap(rows_at([0, 9, 10, 12, 14, 14.5])) == 3
+  expect usual_max_gap(rows_at([0, 1, 50])) == 1.5  // Of two, the longer may be a gap.
 }
 
 type Step = Int where 1 <= it <= 4
