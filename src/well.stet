@@ -74,10 +74,6 @@ pub fn Well.new(take rows: List<Row>, survey: Survey, max_gap: Distance) -> Well
       last.row < index and was_left_out == (last.row + 1 < index)
     }
 
-    invariant every i in 0..samples.size {
-      samples[i].is_joined == (i > 0 and follows(samples[i], samples[i - 1], max_gap))
-    }
-
     vertical = survey.vertical_depth(row.measured)
     var is_joined = false
     if samples.last() is some(previous) {

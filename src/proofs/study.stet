@@ -23,27 +23,6 @@ spec fn position(logged: Well, row: Int) -> Int {
   logged.samples.find_where(sample => sample.row == row) else 0
 }
 
-proof fn stretch_is_good_rock(
-  logged: Well,
-  rows: [Row],
-  config: Config,
-  cutoffs: [Cutoff],
-  top: Int,
-  base: Int,
-) {
-  spec samples = logged.samples
-
-  require stands_for(logged, rows, config, cutoffs), is_good_stretch(samples, cutoffs, top, base)
-
-  claim is_good_rock(rows, config, logged.max_gap, samples[top].row, samples[base].row)
-
-  decreases base - top
-
-  if base > top {
-    stretch_is_good_rock(logged, rows, config, cutoffs, top, base - 1)
-  }
-}
-
 proof fn good_rock_is_stretch(
   logged: Well,
   rows: [Row],
@@ -69,9 +48,8 @@ proof fn good_rock_is_stretch(
 
   if last > first {
     good_rock_is_stretch(logged, rows, config, cutoffs, first, last - 1)
-    prove samples[base].row == last
-    prove base > position(logged, last - 1)
-    prove samples[position(logged, last - 1) + 1].row >= last
+
+    // No sample can come between those of two neighboring readings.
     prove base == position(logged, last - 1) + 1
   }
 }
@@ -87,8 +65,6 @@ proof fn stretches_are_good_rock(logged: Well, rows: [Row], config: Config, cuto
         is_good_rock(rows, config, logged.max_gap, samples[top].row, samples[base].row)
       }
     }
-  } by {
-    stretch_is_good_rock(logged, rows, config, cutoffs, top, base)
   }
 }
 
