@@ -145,6 +145,11 @@ pub fn Study.new(title: Str, take found: Readings, survey: Survey, config: Confi
       and layer.base - layer.top >= config.min_thickness
   }
 
+  // No rock is counted twice.
+  claim every i in 0..result.layers.size {
+    every j in i + 1..result.layers.size { result.layers[i].base <= result.layers[j].top }
+  }
+
   // No good rock that's thick enough is missed or split, on the hole's first pass through it.
   claim every first in 0..rows.size {
     every last in first..rows.size {
