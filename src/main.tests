@@ -224,3 +224,15 @@ test "a survey that ends at the last reading needs no note" with scenarios {
     expect run_command(inputs) == CommandResult { stdout: table }
   })
 }
+
+test "a LAS file that's in feet only by its STRT, STOP and STEP isn't read as meters"
+    with scenarios {
+  with_tool(() => {
+    range = "STRT.F 1 :\nSTOP.F 2 :\nSTEP.F 1 :\n~C\nDEPT. :"
+    write_file("log", las_header.replace("~C\nDEPT.M :", range) + "1 30 20\n2 30 20")
+    expect run_command(inputs) == CommandResult {
+      exit_code: 1,
+      stderr: "welllog: log: the depths are in F, but depth_unit is \"m\"\n",
+    }
+  })
+}
