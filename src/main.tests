@@ -236,3 +236,20 @@ test "a LAS file that's in feet only by its STRT, STOP and STEP isn't read as me
     }
   })
 }
+
+test "a LAS file is read just if each line that gives a depth unit gives the team's"
+    with scenarios {
+  with_tool(() => {
+    unit = each("m", "ft")
+    write_file("team", team.replace("0.5", "0.5, \"depth_unit\": \"{unit}\""))
+    units = ["", "m", "ft"]
+    for choice in 0..81 {
+      [start, stop, step, curve] =
+        [1, 3, 9, 27].map(place => units[choice / place % 3]) else panic("there are four")
+      header = "STRT.{start} 1 :\nSTOP.{stop} 2 :\nSTEP.{step} 1 :\nELEV.yd 9 :\n~C\nDEPT.{curve} :"
+      write_file("log", las_header.replace("~C\nDEPT.M :", header) + "1 30 20\n2 30 20")
+      agrees = [start, stop, step, curve].all(given => given == "" or given == unit)
+      expect run_command(inputs).exit_code == if agrees { 0 } else { 1 }
+    }
+  })
+}
