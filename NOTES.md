@@ -26,6 +26,8 @@
 - With an even number of steps, the default `max_gap` goes by the shorter of the middle two.
 - Readings whose depths repeat or change direction are refused, and so is a curve that the config
   names but the file lacks or has twice. Columns that the config doesn't name aren't read.
+- A LAS file's depth unit may be on its depth curve, `STRT`, `STOP` or `STEP`, and each that's given
+  must be the team's.
 - A survey that starts below depth zero is tied to a vertical hole at zero. Past either end of a
   survey, the hole goes straight on. A survey that reverses between two stations is refused.
 - A value that's on either end of a scale, to the nearest hundredth of a pixel, doesn't wrap.

@@ -10,6 +10,7 @@ data Header {
   is_wrapped: Bool = false,
   null_value: F64? = none,
   well_name: Text = "",
+  depth_units: List<Text> = [],
   curves: List<Text> = [],
   units: List<Text> = [],
 }
@@ -55,6 +56,8 @@ fn Header.add_line(edit self, section: u8, text: Str, line: Int) {
     @is_wrapped = field.value.equals_no_case_ascii("YES")
   } else if name == "NULL" {
     @null_value = input.read_number(field.value, "NULL", line)
+  } else if name is "STRT" | "STOP" | "STEP" {
+    @depth_units.push(field.unit)
   } else if name == "WELL" {
     @well_name = if @is_version_1 { field.description } else { field.value }
   }
@@ -104,6 +107,6 @@ pub fn read(text: Str, curves: [Text], null_values: [F64]) -> Readings {
 
   if not cells.is_empty() { fail Invalid { message: "the last row is incomplete" } }
   units = collector.columns.map(column => header.units[column])
-  depth_unit = header.units[collector.depth_column]
-  Readings { rows: collector.finish(), units, depth_unit, well_name: header.well_name }
+  depth_units = header.depth_units + [header.units[collector.depth_column]]
+  Readings { rows: collector.finish(), units, depth_units, well_name: header.well_name }
 }

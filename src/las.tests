@@ -34,7 +34,7 @@ test "reads the name, units and rows, with either line ending" {
   expect read_both(text + each("", "\n\u{1a}")) == Readings {
     rows: expected_rows,
     units: ["OHM.M", "GAPI"],
-    depth_unit: "M",
+    depth_units: ["M", "M"],
     well_name: "Tern 7",
   }
 }

@@ -6,9 +6,9 @@ import ./input { Invalid, at_line }
 pub data Row { measured: Depth, values: List<F64?> }
 
 pub data Readings {
-  rows: List<Row>,    // from the top of the hole down
-  units: List<Text>,  // one for each curve, and blank if the file doesn't say
-  depth_unit: Text = "",
+  rows: List<Row>,               // from the top of the hole down
+  units: List<Text>,             // one for each curve, and blank if the file doesn't say
+  depth_units: List<Text> = [],  // from each line that can give one, and blank if it doesn't
   well_name: Text = "",
 }
 

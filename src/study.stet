@@ -30,7 +30,7 @@ pub fn read_readings(text: Str, config: Config) -> Readings {
     readings.read_csv(text, config.curves(), config.null_values)
   }
 
-  check_depth_unit(found.depth_unit, config.depth_unit)
+  for unit in found.depth_units { check_depth_unit(unit, config.depth_unit) }
   found
 }
 
