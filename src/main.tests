@@ -253,3 +253,17 @@ test "a LAS file is read just if each line that gives a depth unit gives the tea
     }
   })
 }
+
+fn las_from(start: Str, stop: Str) -> Text {
+  las_header.replace("~C", "STRT.M {start} :\nSTOP.M {stop} :\n~C")
+}
+
+test "a LAS file that stops before its header says it does gets a note" with scenarios {
+  with_tool(() => {
+    write_file("log", las_from("1", "5") + "1 30 20\n2 30 20\n3 30 20\n")
+    answer = run_command(inputs)
+    expect answer.exit_code == 0 and answer.stdout.ends_with(" 1.00\n")
+    expect answer.stderr
+      == "welllog: note: The log's header says that it reaches 5 m, but its readings stop at 3 m. Some may be lost.\n"
+  })
+}
