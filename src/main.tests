@@ -267,3 +267,32 @@ test "a LAS file that stops before its header says it does gets a note" with sce
       == "welllog: note: The log's header says that it reaches 5 m, but its readings stop at 3 m. Some may be lost.\n"
   })
 }
+
+test "wherever a LAS file is cut, the loss of a reading is refused or noted" with scenarios {
+  with_tool(() => {
+    var depths = ["10.1524", "10.3048", "10.4572", "10.6096"], ends = ["10.15", "10.61"]
+    if each(false, true) { depths.reverse() }
+    if each(false, true) { ends.reverse() }
+    (wrap, space) = each(("NO", " "), ("YES", "\n"))
+    header = "~V\nWRAP. {wrap} :\n{las_from(ends[0], ends[1])}"
+    rows = depths.map(depth => "{depth}{space}30 20\n").join("")
+    for size in 0..rows.size - "20\n".size {
+      write_file("log", header + rows[..size])
+      answer = run_command(inputs)
+      expect answer.exit_code == 1 or answer.stderr.contains("Some may be lost")
+    }
+
+    write_file("log", header + rows)
+    expect run_command(inputs).stderr == ""
+  })
+}
+
+test "a STRT or STOP that's blank, null or among the readings needs no note" with scenarios {
+  with_tool(() => {
+    for end in ["", "unknown", "-1.5", "-999.25", "1e30", "2"] {
+      write_file("log", las_from(end, end) + "1 30 20\n2 30 20\n3 30 20\n")
+      answer = run_command(inputs)
+      expect answer.exit_code == 0 and answer.stderr == ""
+    }
+  })
+}
