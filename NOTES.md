@@ -28,6 +28,8 @@
   names but the file lacks or has twice. Columns that the config doesn't name aren't read.
 - A LAS file's depth unit may be on its depth curve, `STRT`, `STOP` or `STEP`, and each that's given
   must be the team's.
+- A LAS file seems cut short if its `STRT` or `STOP` is over half the median step beyond its
+  readings. It's still read, since people also trim files by hand.
 - A survey that starts below depth zero is tied to a vertical hole at zero. Past either end of a
   survey, the hole goes straight on. A survey that reverses between two stations is refused.
 - A value that's on either end of a scale, to the nearest hundredth of a pixel, doesn't wrap.

@@ -1,4 +1,5 @@
 // Reads the Log ASCII Standard, versions 1.2 and 2.0, with or without wrapped rows.
+import ./depth
 import ./input { Invalid, at_line }
 import ./readings { Collector, Readings, has_no_null, runs_down }
 
@@ -11,6 +12,7 @@ data Header {
   null_value: F64? = none,
   well_name: Text = "",
   depth_units: List<Text> = [],
+  ends: List<F64> = [],
   curves: List<Text> = [],
   units: List<Text> = [],
 }
@@ -58,6 +60,7 @@ fn Header.add_line(edit self, section: u8, text: Str, line: Int) {
     @null_value = input.read_number(field.value, "NULL", line)
   } else if name is "STRT" | "STOP" | "STEP" {
     @depth_units.push(field.unit)
+    if name != "STEP" and field.value.to_float() is some(end) { @ends.push(end) }
   } else if name == "WELL" {
     @well_name = if @is_version_1 { field.description } else { field.value }
   }
@@ -108,5 +111,13 @@ pub fn read(text: Str, curves: [Text], null_values: [F64]) -> Readings {
   if not cells.is_empty() { fail Invalid { message: "the last row is incomplete" } }
   units = collector.columns.map(column => header.units[column])
   depth_units = header.depth_units + [header.units[collector.depth_column]]
-  Readings { rows: collector.finish(), units, depth_units, well_name: header.well_name }
+  stated_ends =
+    header.ends.filter(end => not nulls.has(end)).filter_map(end => depth.from_float(end))
+  Readings {
+    rows: collector.finish(),
+    units,
+    depth_units,
+    stated_ends,
+    well_name: header.well_name,
+  }
 }

@@ -35,6 +35,7 @@ test "reads the name, units and rows, with either line ending" {
     rows: expected_rows,
     units: ["OHM.M", "GAPI"],
     depth_units: ["M", "M"],
+    stated_ends: [100],
     well_name: "Tern 7",
   }
 }

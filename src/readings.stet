@@ -1,15 +1,25 @@
 // The measurements as they were logged, against distance along the hole.
-import ./depth { Depth }
+import ./depth { Depth, Distance }
 import ./input { Invalid, at_line }
 
 // There's a value for each curve that was asked for, which is none where it wasn't measured.
 pub data Row { measured: Depth, values: List<F64?> }
 
 pub data Readings {
-  rows: List<Row>,               // from the top of the hole down
-  units: List<Text>,             // one for each curve, and blank if the file doesn't say
-  depth_units: List<Text> = [],  // from each line that can give one, and blank if it doesn't
+  rows: List<Row>,                // from the top of the hole down
+  units: List<Text>,              // one for each curve, and blank if the file doesn't say
+  depth_units: List<Text> = [],   // from each line that can give one, and blank if it doesn't
+  stated_ends: List<Depth> = [],  // where the header says that the log starts and stops
   well_name: Text = "",
+}
+
+// The median step from one reading to the next.
+pub fn usual_step(rows: [Row]) -> Distance {
+  if rows.size < 2 { return 0 }
+  var steps: List<Distance> =
+    List.filled_by(rows.size - 1, i => rows[i + 1].measured - rows[i].measured)
+  steps.sort()
+  steps[(steps.size - 1) / 2]
 }
 
 // No null is taken for a measurement.

@@ -39,16 +39,36 @@ fn check_depth_unit(written: Str, expected: DepthUnit) {
   fail Invalid { message: "the depths are in {written}, but depth_unit is \"{expected.name}\"" }
 }
 
+fn short(depth: Distance) -> Text { depth.text().without_trailing_zeros() }
+
+// A header's depths are often rounded, so an end that's within half a step has been reached.
+fn notes_on_lost_readings(found: Readings, unit: Str) -> List<Text> {
+  var notes = List<Text>()
+  (first, last) = (found.rows[0].measured, found.rows[found.rows.size - 1].measured)
+  for end in found.stated_ends {
+    if first <= end <= last { continue }
+    nearest = if end < first { first } else { last }
+    shortfall: Distance = end - nearest
+    if shortfall.abs() * 2 > readings.usual_step(found.rows) {
+      notes.push(
+        "The log's header says that it reaches {short(end)} {unit}, but its readings stop at {short(nearest)} {unit}. Some may be lost."
+      )
+    }
+  }
+
+  notes
+}
+
 fn notes_on(well: Well, survey_end: Depth, logged_end: Depth, unit: Str) -> List<Text> {
   var notes = List<Text>()
   if logged_end > survey_end {
-    end = survey_end.text().without_trailing_zeros()
+    end = short(survey_end)
     notes.push("The survey ends at {end} {unit}. Below that, the hole is taken to go straight on.")
   }
 
   if well.gaps > 0 {
     gaps = well.gaps.with_noun("gap", "gaps")
-    limit = well.max_gap.text().without_trailing_zeros()
+    limit = short(well.max_gap)
     notes.push(
       "The readings have {gaps} of over {limit} {unit} (max_gap), which no curve or layer crosses."
     )
@@ -160,6 +180,7 @@ pub fn Study.new(title: Str, take found: Readings, survey: Survey, config: Confi
   }
 
   logged_end = found.rows[found.rows.size - 1].measured
+  lost = notes_on_lost_readings(found, config.depth_unit.name)
   max_gap = config.max_gap else well.usual_max_gap(found.rows)
   logged = Well(take found.rows, survey, max_gap)
   cutoffs = config.cutoffs_by_column()
@@ -181,7 +202,7 @@ pub fn Study.new(title: Str, take found: Readings, survey: Survey, config: Confi
     config,
     units: found.units,
     layers: picked,
-    notes: notes_on(logged, survey.end(), logged_end, config.depth_unit.name),
+    notes: lost + notes_on(logged, survey.end(), logged_end, config.depth_unit.name),
     well: logged,
   }
 }

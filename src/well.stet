@@ -32,13 +32,7 @@ spec fn follows(sample: Sample, previous: Sample, max_gap: Distance) -> Bool {
 }
 
 // One and a half times the median step, which allows for jitter but notices one lost row.
-pub fn usual_max_gap(rows: [Row]) -> Distance {
-  if rows.size < 2 { return 0 }
-  var steps: List<Distance> =
-    List.filled_by(rows.size - 1, i => rows[i + 1].measured - rows[i].measured)
-  steps.sort()
-  (steps[(steps.size - 1) / 2] * 3).div(2, :down)
-}
+pub fn usual_max_gap(rows: [Row]) -> Distance { (readings.usual_step(rows) * 3).div(2, :down) }
 
 pub fn Well.new(take rows: List<Row>, survey: Survey, max_gap: Distance) -> Well {
   spec logged = old rows
