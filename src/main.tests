@@ -296,3 +296,11 @@ test "a STRT or STOP that's blank, null or among the readings needs no note" wit
     }
   })
 }
+
+test "a survey that starts below the surface gets a note" with scenarios {
+  with_tool(() => {
+    write_file("survey", "MD,INC\n105,60\n200,60")
+    expect run_command(inputs).stderr
+      == "welllog: note: The survey starts at 105 m. Above that, the hole is taken to bend evenly from vertical at depth zero.\n"
+  })
+}
