@@ -304,3 +304,20 @@ test "a survey that starts below the surface gets a note" with scenarios {
       == "welllog: note: The survey starts at 105 m. Above that, the hole is taken to bend evenly from vertical at depth zero.\n"
   })
 }
+
+test "a survey that has lost stations from either end gives the same layers, or a note"
+    with scenarios {
+  with_tool(() => {
+    stations = ["0,5", "50,40", "103,45", "106,70", "110,50", "200,60"]
+    write_file("survey", "MD,INC\n{stations.join("\n")}")
+    whole = run_command(inputs)
+    expect whole.exit_code == 0 and whole.stderr == ""
+    for first in 0..stations.size {
+      for last in first..stations.size {
+        write_file("survey", "MD,INC\n{stations[first..last + 1].join("\n")}")
+        answer = run_command(inputs)
+        expect answer == whole or answer.stderr.starts_with("welllog: note: The survey ")
+      }
+    }
+  })
+}
