@@ -40,8 +40,8 @@ to the left of the second, and may have a `color` too.
   wraps again. Its shading wraps with it, and is paler too.
 - A value that would wrap more than nine times, or is zero or less on a log scale, is an arrow at the
   edge. A reading with no neighbor to join is a dot.
-- If a LAS file seems to be cut short, the survey ends early, the readings have gaps or the hole
-  climbs, a note says so, on the chart and on standard error.
+- If a LAS file seems to be cut short, the survey starts late or ends early, the readings have gaps
+  or the hole climbs, a note says so, on the chart and on standard error.
 
 ## What's proved and what's tested
 The proofs are about runs that finish. They don't rule out a crash, which is only tested for, with

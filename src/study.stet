@@ -59,10 +59,17 @@ fn notes_on_lost_readings(found: Readings, unit: Str) -> List<Text> {
   notes
 }
 
-fn notes_on(well: Well, survey_end: Depth, logged_end: Depth, unit: Str) -> List<Text> {
+fn notes_on(well: Well, survey: Survey, logged_end: Depth, unit: Str) -> List<Text> {
   var notes = List<Text>()
-  if logged_end > survey_end {
-    end = short(survey_end)
+  if survey.start > 0 {
+    start = short(survey.start)
+    notes.push(
+      "The survey starts at {start} {unit}. Above that, the hole is taken to bend evenly from vertical at depth zero."
+    )
+  }
+
+  if logged_end > survey.end() {
+    end = short(survey.end())
     notes.push("The survey ends at {end} {unit}. Below that, the hole is taken to go straight on.")
   }
 
@@ -202,7 +209,7 @@ pub fn Study.new(title: Str, take found: Readings, survey: Survey, config: Confi
     config,
     units: found.units,
     layers: picked,
-    notes: lost + notes_on(logged, survey.end(), logged_end, config.depth_unit.name),
+    notes: lost + notes_on(logged, survey, logged_end, config.depth_unit.name),
     well: logged,
   }
 }

@@ -9,7 +9,8 @@ data Direction { inclination: F64, azimuth: F64 }
 data Station { measured: Depth, direction: Direction, vertical: F64 }
 
 // The first station is at depth zero, and each of the others is further along than the one before.
-pub type Survey { stations: List<Station> }
+// `start` is the measured depth of the first one that was surveyed.
+pub type Survey { stations: List<Station>, pub readonly start: Depth }
 
 const straight_down = Direction { inclination: 0.0, azimuth: 0.0 }
 
@@ -68,7 +69,7 @@ pub fn read(text: Str) -> Survey {
   inclination_column = input.require_column(reader.names, ["INC", "INCL", "INCLINATION"])
   azimuth_column = input.find_column(reader.names, ["AZI", "AZIM", "AZ", "AZM", "AZIMUTH"])
 
-  var stations = List<Station>()
+  var stations = List<Station>(), start: Depth = 0
   while input.next_row(edit reader) {
     line = reader.line
     measured = input.read_depth(reader.row[depth_column], line)
@@ -81,11 +82,12 @@ pub fn read(text: Str) -> Survey {
       0.0
     }
 
+    if stations.is_empty() { start = measured }
     add_station(edit stations, measured, Direction { inclination, azimuth }, line)
   }
 
   if stations.is_empty() { fail Invalid { message: "the survey has no stations" } }
-  Survey { stations }
+  Survey { stations, start }
 }
 
 // The measured depth of the last station.
