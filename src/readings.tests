@@ -32,3 +32,9 @@ test refusal {
 }
 
 expect refusal("MD,GR,RT\n1,2").starts_with("line 2: ")
+
+test "a log can pass through the depth that's also its null value" {
+  rows = read_csv("MD,GR\n9998.5,1\n9999,2\n9999.5,9999", ["GR"], [9999.0]).rows
+  expect rows.map(row => row.measured) == [9998.5, 9999, 9999.5]
+  expect rows.map(row => row.values[0]) == [1.0, 2.0, none]
+}
