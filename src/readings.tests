@@ -38,3 +38,23 @@ test "a log can pass through the depth that's also its null value" {
   expect rows.map(row => row.measured) == [9998.5, 9999, 9999.5]
   expect rows.map(row => row.values[0]) == [1.0, 2.0, none]
 }
+
+fn depths_read(depths: [Int], null: Int) -> List<F64> {
+  text = "MD,GR\n" + depths.map(depth => "{depth},1").join("\n")
+  read_csv(text, ["GR"], [F64(null)]).rows.map(row => F64(row.measured))
+}
+
+test "no null value changes which depths an even log has" {
+  (top, count, null) = (each(0, 5), each(3, 4), each(-2..14))
+  depths = List.filled_by(count, at => top + at * 2)
+  expect depths_read(if each(false, true) { depths.reversed() } else { depths }, null)
+    == depths.map(depth => F64(depth))
+}
+
+test "a null in place of any row's depth is never taken for a depth" {
+  var depths = List.filled_by(each(1..6), at => 100 + at)
+  if each(false, true) { depths.reverse() }
+  null = each(-999, 0, 9999)
+  depths[each(0..depths.size)] = null
+  expect depths_read(depths, null) fails Invalid { .. }
+}
