@@ -26,6 +26,8 @@
 - With an even number of steps, the default `max_gap` goes by the shorter of the middle two.
 - Readings whose depths repeat or change direction are refused, and so is a curve that the config
   names but the file lacks or has twice. Columns that the config doesn't name aren't read.
+- A depth that equals a null value is real if it isn't negative and is in step with the others.
+  Otherwise it's missing, and the file is refused.
 - A LAS file's depth unit may be on its depth curve, `STRT`, `STOP` or `STEP`, and each that's given
   must be the team's.
 - A LAS file seems cut short if its `STRT` or `STOP` is over half the median step beyond its

@@ -22,6 +22,9 @@ pub fn usual_step(rows: [Row]) -> Distance {
   steps[(steps.size - 1) / 2]
 }
 
+// One and a half times the median step, which allows for jitter but notices one lost row.
+pub fn usual_max_gap(rows: [Row]) -> Distance { (usual_step(rows) * 3).div(2, :down) }
+
 // No null is taken for a measurement.
 pub spec fn has_no_null(rows: [Row], null_values: [F64]) -> Bool {
   every row in rows {
@@ -70,7 +73,10 @@ fn Collector.read_value(self, cell: Str, curve: Str, line: Int) -> F64? {
 
 pub fn Collector.add_row(edit self, cells: [Text], line: Int) {
   measured = input.read_depth(cells[@depth_column], line)
-  if @null_values.has(F64(measured)) { fail at_line(line, "the depth is missing") }
+
+  // A null such as 0 or 9999 can also be a real depth. If it isn't, it's out of order, or else at
+  // an end of the log, which `finish` checks.
+  if measured < 0 and @null_values.has(F64(measured)) { fail at_line(line, "the depth is missing") }
 
   // Tools log on their way up as often as on their way down, so either order will do.
   if @rows.last() is some(previous) {
@@ -86,12 +92,23 @@ pub fn Collector.add_row(edit self, cells: [Text], line: Int) {
 
 fn is_downward(rows: [Row]) -> Bool { rows[0].measured < rows[1].measured }
 
+// Whether the step down to row `below` is like the others. With no others, there's no telling.
+fn is_in_step(rows: [Row], below: Int) -> Bool {
+  rows.size >= 3 and rows[below].measured - rows[below - 1].measured <= usual_max_gap(rows)
+}
+
 pub fn Collector.finish(take self) -> List<Row> {
   claim if succeeds { runs_down(result) and has_no_null(result, old @null_values) }
 
   var rows = take @rows
   if rows.is_empty() { fail Invalid { message: "there are no readings" } }
   if rows.size >= 2 and not is_downward(rows) { rows.reverse() }
+  for (end, below) in [(0, 1), (rows.size - 1, rows.size - 1)] {
+    if @null_values.has(F64(rows[end].measured)) and not is_in_step(rows, below) {
+      fail Invalid { message: "the depth of the first or last row is missing" }
+    }
+  }
+
   rows
 }
 

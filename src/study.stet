@@ -188,7 +188,7 @@ pub fn Study.new(title: Str, take found: Readings, survey: Survey, config: Confi
 
   logged_end = found.rows[found.rows.size - 1].measured
   lost = notes_on_lost_readings(found, config.depth_unit.name)
-  max_gap = config.max_gap else well.usual_max_gap(found.rows)
+  max_gap = config.max_gap else readings.usual_max_gap(found.rows)
   logged = Well(take found.rows, survey, max_gap)
   cutoffs = config.cutoffs_by_column()
   picked = layers.pick(logged, cutoffs, config.min_thickness)

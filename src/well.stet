@@ -31,9 +31,6 @@ spec fn follows(sample: Sample, previous: Sample, max_gap: Distance) -> Bool {
   sample.row == previous.row + 1 and sample.measured - previous.measured <= max_gap
 }
 
-// One and a half times the median step, which allows for jitter but notices one lost row.
-pub fn usual_max_gap(rows: [Row]) -> Distance { (readings.usual_step(rows) * 3).div(2, :down) }
-
 pub fn Well.new(take rows: List<Row>, survey: Survey, max_gap: Distance) -> Well {
   spec logged = old rows
 

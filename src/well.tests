@@ -1,3 +1,5 @@
+import ./readings { usual_max_gap }
+
 fn rows_at(depths: [Depth]) -> List<Row> { depths.map(measured => Row { measured, values: [] }) }
 
 fn well_of(stations: Str, depths: [Depth]) -> Well {
