@@ -58,3 +58,7 @@ test "a null in place of any row's depth is never taken for a depth" {
   depths[each(0..depths.size)] = null
   expect depths_read(depths, null) fails Invalid { .. }
 }
+
+test "two columns that aren't wanted can have the same name" {
+  expect rows_of("MD,GR,Note,RT,Note\n1,2,a,3,b") == [Row { measured: 1, values: [2.0, 3.0] }]
+}
