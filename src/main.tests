@@ -321,3 +321,24 @@ test "a survey that has lost stations from either end gives the same layers, or 
     }
   })
 }
+
+// Adds a column of text before the others, and one after.
+fn with_other_columns(text: Str, first: Str, last: Str) -> Text {
+  lines = text.lines()
+  "{first},{lines[0]},{last}\n" + lines[1..].map(line => "sand,{line},\"a, b\"").join("\n")
+}
+
+test "other columns in the readings or the survey change nothing, whatever they're called"
+    with scenarios {
+  with_tool(() => {
+    file = each("log", "survey")
+    plain = read_file(file) else panic("it's one of the inputs")
+    names = ["", " ", "Note", "NOTE", "GR2", "TVD"]
+    for first in names {
+      for last in names {
+        write_file(file, with_other_columns(plain, first, last))
+        expect run_command(inputs) == CommandResult { stdout: table }
+      }
+    }
+  })
+}
