@@ -40,10 +40,25 @@ pub fn read_depth(cell: Str, line: Int) -> Depth {
     else fail at_line(line, "the depth must be within {max_depth.with_commas()} of the surface")
 }
 
-pub fn open_csv(text: Str) -> csv.Reader {
-  csv.named_reader(text, ',') catch e { fail at_line(e.line, "{e.kind.message()}") }
+fn advance(edit reader: csv.Reader) -> Bool {
+  reader.next() catch e { fail at_line(e.line, "{e.kind.message()}") }
 }
 
-pub fn next_row(edit reader: csv.Reader) -> Bool {
-  reader.next() catch e { fail at_line(e.line, "{e.kind.message()}") }
+// Returns the header, and a reader for the rows. csv.named_reader would refuse a repeated name even
+// among the columns that aren't wanted.
+pub fn open_csv(text: Str) -> (List<Text>, csv.Reader) {
+  var reader = csv.reader(text, ',')
+  header: List<Text> = if advance(edit reader) { reader.row } else { [] }
+  (header, reader)
+}
+
+pub fn next_row(edit reader: csv.Reader, header: [Text]) -> Bool {
+  claim if succeeds and result { reader.row.size == header.size }
+
+  if not advance(edit reader) { return false }
+  if reader.row.size != header.size {
+    fail at_line(reader.line, "expected {header.size} values, but found {reader.row.size}")
+  }
+
+  true
 }

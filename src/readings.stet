@@ -117,8 +117,8 @@ pub fn read_csv(text: Str, curves: [Text], null_values: [F64]) -> Readings {
     runs_down(result.rows) and has_no_null(result.rows, null_values)
   }
 
-  var reader = input.open_csv(text)
-  var collector = Collector(reader.names, curves, null_values)
-  while input.next_row(edit reader) { collector.add_row(reader.row, reader.line) }
+  var (header, reader) = input.open_csv(text)
+  var collector = Collector(header, curves, null_values)
+  while input.next_row(edit reader, header) { collector.add_row(reader.row, reader.line) }
   Readings { rows: collector.finish(), units: curves.map(_ => Text("")) }
 }

@@ -31,7 +31,10 @@ test refusal {
   "MD,GR,RT\n3,2,3\n1,2,3\n2,2,3" => "line 4: the depth is out of order"
 }
 
-expect refusal("MD,GR,RT\n1,2").starts_with("line 2: ")
+expect refusal("MD,GR,RT\n1,2") == "line 2: expected 3 values, but found 2"
+expect refusal("MD,GR,RT\n1,2,3,4") == "line 2: expected 3 values, but found 4"
+expect refusal("MD,GR,GR,RT\n1,2,3,4") == "more than one column is GR"
+expect refusal("").starts_with("no column is named MD")
 
 test "a log can pass through the depth that's also its null value" {
   rows = read_csv("MD,GR\n9998.5,1\n9999,2\n9999.5,9999", ["GR"], [9999.0]).rows

@@ -64,13 +64,13 @@ fn add_station(edit stations: List<Station>, measured: Depth, direction: Directi
 }
 
 pub fn read(text: Str) -> Survey {
-  var reader = input.open_csv(text)
-  depth_column = input.require_column(reader.names, input.depth_names)
-  inclination_column = input.require_column(reader.names, ["INC", "INCL", "INCLINATION"])
-  azimuth_column = input.find_column(reader.names, ["AZI", "AZIM", "AZ", "AZM", "AZIMUTH"])
+  var (header, reader) = input.open_csv(text)
+  depth_column = input.require_column(header, input.depth_names)
+  inclination_column = input.require_column(header, ["INC", "INCL", "INCLINATION"])
+  azimuth_column = input.find_column(header, ["AZI", "AZIM", "AZ", "AZM", "AZIMUTH"])
 
   var stations = List<Station>(), start: Depth = 0
-  while input.next_row(edit reader) {
+  while input.next_row(edit reader, header) {
     line = reader.line
     measured = input.read_depth(reader.row[depth_column], line)
     inclination = read_angle(reader.row[inclination_column], "the inclination", 180.0, line)
