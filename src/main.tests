@@ -342,3 +342,14 @@ test "other columns in the readings or the survey change nothing, whatever they'
     }
   })
 }
+
+test "a name or a unit is charted as it was written, in Latin-1 or in UTF-8" with scenarios {
+  with_tool(() => {
+    slashed_o: List<u8> = each([0xf8], [0xc3, 0xb8])
+    micro: List<u8> = each([0xb5], [0xc2, 0xb5])
+    rest = "R/h :\nRT. :\n~A\n1 30 20"
+    write_file("log", concat(["~W\nWELL. S", slashed_o, "r 1 :\n~C\nDEPT.M :\nGR.", micro, rest]))
+    drawn = run_command(chart_inputs).stdout
+    expect drawn.contains("<title>Sør 1</title>") and drawn.contains(">GR (µR/h)<")
+  })
+}
