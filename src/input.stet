@@ -7,6 +7,15 @@ pub data Invalid { message: Text }
 
 pub fn at_line(line: Int, message: Str) -> Invalid { Invalid { message: "line {line}: {message}" } }
 
+// Old LAS files often have Latin-1 in their headers, so a line that isn't UTF-8 is read as that.
+pub fn decode(file: [u8]) -> Text {
+  bytes = file.strip_prefix("\u{feff}") else file
+  if bytes.utf8() is some(text) { return text }
+  bytes.split('\n')
+    .map(line => if line.utf8() is some(text) { Text(text) } else { Text.from_latin1(line) })
+    .join("\n")
+}
+
 pub const depth_names: List<Text> = ["MD", "DEPT", "DEPTH"]
 
 // Finds the column that goes by one of `names`, in any case. Two of them would be ambiguous.

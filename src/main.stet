@@ -39,13 +39,12 @@ fn file_name(file: cli.File) -> Text {
   after_slash else whole
 }
 
-// Old LAS files often have Latin-1 in their headers, which is no reason to refuse them.
 fn load<T: Owned>(file: cli.File, parse: fn(Str) -> T fails input.Invalid) -> T {
   bytes = io.read(file.path()) catch e {
     fail Failure { exit_code: bad_usage, message: e.unquoted() }
   }
 
-  parse(bytes.utf8_lossy().trim_prefix("\u{feff}")) catch e { fail invalid(file, e) }
+  parse(input.decode(bytes)) catch e { fail invalid(file, e) }
 }
 
 fn save(options: Options, text: Str) {
