@@ -116,7 +116,7 @@ spec fn is_good_rock(
   }
 }
 
-// At none of the readings from `first` to `last` has the hole already been deeper.
+// None of the readings from `first` to `last` comes after a deeper one.
 spec fn is_first_pass(rows: [Row], survey: Survey, first: Int, last: Int) -> Bool {
   0 <= first <= last < rows.size and every at in first..=last {
     every before in 0..at {

@@ -47,7 +47,7 @@ pub fn Well.new(take rows: List<Row>, survey: Survey, max_gap: Distance) -> Well
     every j in i + 1..result.samples.size { result.samples[i].row < result.samples[j].row }
   }
 
-  // A reading is left out only if the hole has already been deeper.
+  // A reading is left out only if an earlier one was deeper.
   claim every at in 0..logged.size {
     any sample in result.samples {
       sample.row == at
