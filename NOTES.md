@@ -5,9 +5,25 @@
   is known to pass beyond them. Packages that give each reading half a step on either side report
   one step more for each layer.
 - **What about a hole that climbs again?** Here each vertical depth counts once, on the first pass.
-  Readings above the deepest one so far are left out, and the user is told how many.
+  Readings above the deepest one so far are left out, and the user is told how many. That can lose
+  good rock, against rule 2. A log of only a rising stretch totals 0.00, however good it is, and a
+  hole that rises and falls in one sand splits it into pieces that may each miss the minimum. Should
+  a depth that no earlier reading covered count, and should such pieces be joined?
 - **Is "thickness" vertical?** Here it is. The inputs don't give the dip of the beds, so it isn't
   the thickness across them.
+- **Does the minimum go by the printed thickness?** Here it does, so a layer of 0.4902 can meet 0.50.
+  Going by the true one would exclude some layers that would print as 0.50.
+- **Should a cutoff's curve be checked for sense?** Here it isn't. A null that isn't listed, such as
+  -999.99, passes a cutoff that only has a `max`. A porosity of 2 % passes a `min` of 0.1, even if
+  the config's `unit` says v/v, which only labels the track. A `min` and a `max` together stop both.
+- **Should `max_gap` be required?** Its default goes by the file's own steps, so three readings that
+  are 500 m apart make one layer. Where a file mixes sampling rates, the coarser part can be all
+  gaps, with a note.
+- **Should a survey with no azimuth get a note?** Here it doesn't, so a column with an unknown name,
+  such as `AZI_GRID`, is ignored in silence. That moves the example's layers by about 0.04 m.
+- **Should a last row with no line ending get a note?** Here it doesn't, since whole files often end
+  that way. So a CSV that was cut short isn't noticed, nor is a LAS file cut inside its very last
+  value, and 140 may be read as 14.
 
 ## Rules that must always hold
 1. A layer is flagged only where every measurement with a cutoff is present and passes.
