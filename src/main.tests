@@ -353,3 +353,100 @@ test "a name or a unit is charted as it was written, in Latin-1 or in UTF-8" wit
     expect drawn.contains("<title>Sør 1</title>") and drawn.contains(">GR (µR/h)<")
   })
 }
+
+// Prints the table for a team that wants half a meter with a GR of 60 or less.
+fn pick_sand(log: Str, stations: Str) -> CommandResult {
+  write_file("log", log)
+  write_file("survey", stations)
+  write_file("team", `{"cutoffs": [{"curve": "GR", "max": 60}], "min_thickness": 0.5}`)
+  run_command(inputs)
+}
+
+// Even readings, which are of sand apart from those at the depths in `shale`.
+fn sand_log(from: Int, to: Int, step: Int, shale: [Int] = []) -> Text {
+  var log = "MD,GR\n"
+  for depth in from..=to by step {
+    log.add("{depth},{if shale.has(depth) { 90 } else { 30 }}\n")
+  }
+
+  log
+}
+
+const kickoff = "MD,INC,AZI\n0,0,0\n1000,0,0\n"
+const rising = "{kickoff}1100,120,0\n1200,120,0\n"
+
+fn climbing_note(count: Int) -> Text {
+  "welllog: note: The hole climbs, so the result leaves out {count} readings at depths that it had already passed.\n"
+}
+
+test "a log of a rising stretch has its layers, from the shallowest" with scenarios {
+  with_tool(() => {
+    expect pick_sand(sand_log(1100, 1114, 2, shale: [1106]), rising) == CommandResult {
+      stdout: """
+        Layer   Top MD  Base MD  Top TVD  Base TVD  Thickness (m)
+            1  1114.00  1108.00  1034.35   1037.35           3.00
+            2  1104.00  1100.00  1039.35   1041.35           2.00
+        Total                                                5.00
+
+        """,
+    }
+  })
+}
+
+test "a hole that rises and falls in one sand has one layer" with scenarios {
+  with_tool(() => {
+    stations = "1100,90,0\n1110,87,0\n1130,92,0\n1150,87,0\n1170,92,0\n1190,87,0\n1200,90,0\n"
+    answer = pick_sand(sand_log(1100, 1200, 5), kickoff + stations)
+    expect answer.exit_code == 0 and answer.stderr.contains("climbs")
+    expect answer.stdout == """
+      Layer   Top MD  Base MD  Top TVD  Base TVD  Thickness (m)
+          1  1100.00  1200.00  1063.66   1064.88           1.22
+      Total                                                1.22
+
+      """
+  })
+}
+
+test "a bad reading splits a layer even if it's left out" with scenarios {
+  with_tool(() => {
+    stations = "1100,90,0\n1110,80,0\n1130,97,0\n1150,80,0\n1170,80,0\n"
+    answer = pick_sand(sand_log(1100, 1160, 5, shale: [1130]), kickoff + stations)
+    expect answer.exit_code == 0 and answer.stderr.contains("climbs")
+    expect answer.stdout == """
+      Layer   Top MD  Base MD  Top TVD  Base TVD  Thickness (m)
+          1  1100.00  1120.00  1063.66   1065.53           1.87
+          2  1150.00  1160.00  1065.58   1067.31           1.73
+      Total                                                3.60
+
+      """
+  })
+}
+
+test "a hole that turns up past its first reading has one layer, if all of it is good"
+    with scenarios {
+  with_tool(() => {
+    expect pick_sand(sand_log(1061, 1106, 5), rising) == CommandResult {
+      stdout: """
+        Layer   Top MD  Base MD  Top TVD  Base TVD  Thickness (m)
+            1  1106.00  1076.00  1038.35   1047.74           9.39
+        Total                                                9.39
+
+        """,
+      stderr: climbing_note(2),
+    }
+  })
+}
+
+test "the first pass decides a depth, even if the hole later finds good rock there" with scenarios {
+  with_tool(() => {
+    expect pick_sand(sand_log(1061, 1106, 5, shale: [1061, 1066]), rising) == CommandResult {
+      stdout: """
+        Layer   Top MD  Base MD  Top TVD  Base TVD  Thickness (m)
+            1  1106.00  1091.00  1038.35   1045.09           6.74
+        Total                                                6.74
+
+        """,
+      stderr: climbing_note(2),
+    }
+  })
+}
