@@ -1,0 +1,235 @@
+// Generated holes that rise and fall, and often come back to the very same depth. Their tables and
+// charts are compared with a slow model of the rules.
+import ./depth { Depth, Distance }
+import ./layers { Length, rounded }
+import ./picture { Picture, is_near }
+import ./survey
+
+// The hole is level at each reading, and has this inclination halfway from the one before.
+table Way | inclination: Int {
+  down    | 60
+  level   | 90
+  up      | 120
+}
+
+table Step | length: Int {
+  short    | 2
+  medium   | 4
+  longest  | 6
+  gap      | 8
+}
+
+// Most rock is good, so that layers are often long.
+table Rock | gamma: Text | is_good: Bool {
+  sand     | "30"        | true
+  clean    | "10"        | true
+  silty    | "50"        | true
+  marginal | "60"        | true
+  shale    | "90"        | false
+  missing  | ""          | false
+}
+
+data Reading { way: Way, step: Step, rock: Rock }
+type Readings = List<Reading> where 1 <= it.size <= 12
+type Minimum = Length where 0 <= it <= 2
+
+// The curve AT is ten pixels further right at each reading, and is shaded as far as EDGE.
+const team = """
+  "max_gap": 6, "depth_scale": 20, "cutoffs": [\{"curve": "GR", "max": 60}], "tracks": [\{
+    "curves": [
+      \{"curve": "AT", "left": 0, "right": 22, "color": "#000001"},
+      \{"curve": "EDGE", "left": 0, "right": 22}
+    ],
+    "shading": [\{"curve": "AT", "left_of": "EDGE"}]
+  }]
+  """
+
+data Hole { readings: Readings, measured: List<Int>, vertical: List<Depth>, page: Picture }
+
+fn drill(readings: Readings, minimum: Minimum = 0) -> Hole {
+  var stations = "0,90", log = "MD,GR,AT,EDGE", measured = List<Int>(), end = 0
+  for at, reading in readings {
+    end += reading.step.length
+    stations.add("\n{end - reading.step.length / 2},{reading.way.inclination}\n{end},90")
+    log.add("\n{end},{reading.rock.gamma},{at},20")
+    measured.push(end)
+  }
+
+  path = survey.read("MD,INC\n{stations}")
+  Hole {
+    readings,
+    measured,
+    vertical: measured.map(along => path.vertical_depth(Distance(along))),
+    page: picture.draw(log, stations, "\{\"min_thickness\": {minimum}, {team}}"),
+  }
+}
+
+fn Hole.has_been_above(self, at: Int) -> Bool { @vertical[..at].any(each => each < @vertical[at]) }
+fn Hole.has_been_below(self, at: Int) -> Bool { @vertical[..at].any(each => each > @vertical[at]) }
+
+// A level start belongs to the way that the hole goes next.
+fn Hole.is_rising(self, at: Int) -> Bool {
+  if @has_been_above(at) or @has_been_below(at) { return @has_been_below(at) }
+  at + 1 < @readings.size and @is_rising(at + 1)
+}
+
+// The readings that count, from the top down.
+fn Hole.counted(self) -> List<Int> {
+  List
+    .filled_by(@readings.size, at => Int(at))
+    .filter(at => not (@has_been_above(at) and @has_been_below(at)))
+    .sorted_by(at => (@vertical[at].units, if @is_rising(at) { -1 - at } else { at }))
+}
+
+fn Hole.is_good_between(self, a: Int, b: Int) -> Bool {
+  part = @readings[min(a, b)..max(a, b) + 1]
+  part.all(reading => reading.rock.is_good) and part[1..].all(reading => reading.step != :gap)
+}
+
+fn Hole.is_thick_enough(self, a: Int, b: Int, minimum: Length) -> Bool {
+  thickness: Length = rounded(@vertical[a]) - rounded(@vertical[b])
+  thickness.abs() >= minimum and thickness != 0
+}
+
+// The pairs of readings that a curve joins, each with the shallower first.
+fn Hole.joins(self) -> List<(Int, Int)> {
+  order = @counted()
+  List
+    .filled_by(order.size - 1, at => (order[at], order[at + 1]))
+    .filter(((a, b)) => (a - b).abs() == 1 and @readings[max(a, b)].step != :gap)
+}
+
+fn Hole.table_rows(self) -> List<List<F64>> {
+  @page.find("table", "end").chunks(6).map(row => row.map(cell => cell.number()))
+}
+
+fn Hole.y(self, at: Int) -> F64 { @page.ruler().y(F64(@vertical[at])) }
+
+test "unbroken good rock is in one layer, if the hole was breaking new depth either way" (
+  readings: Readings,
+  minimum: Minimum,
+) {
+  hole = drill(readings, minimum)
+  rows = hole.table_rows()
+  for first in 0..readings.size {
+    for last in first..readings.size {
+      if not hole.is_good_between(first, last) or not hole.is_thick_enough(first, last, minimum) {
+        continue
+      }
+
+      run = List.filled_by(last - first + 1, at => first + at)
+      if run.any(at => hole.has_been_above(at)) and run.any(at => hole.has_been_below(at)) {
+        continue
+      }
+
+      ends = [first, last].map(at => F64(rounded(hole.vertical[at])))
+      expect rows.any(row => ends.all(end => row[3] <= end <= row[4]))
+    }
+  }
+}
+
+test "all of the hole from a layer's top to its base is good, and no depth is counted twice" (
+  readings: Readings,
+) {
+  hole = drill(readings)
+  rows = hole.table_rows()
+  for index, row in rows {
+    [top, base] = [row[1], row[2]].filter_map(end => hole.measured.find_where(at => F64(at) == end))
+      else panic("a layer ends at two readings")
+    expect hole.is_good_between(top, base)
+    expect row[3] < row[4] and rows[..index].all(above => above[4] <= row[3])
+  }
+}
+
+test "the table and the flags have just the model's layers" (readings: Readings, minimum: Minimum) {
+  hole = drill(readings, minimum)
+  var expected = List<(Int, Int)>()
+  for at in hole.counted() {
+    if expected.last() is some((_, above)) and hole.is_good_between(above, at) {
+      expected[expected.size - 1].1 = at
+    } else {
+      expected.push((at, at))
+    }
+  }
+
+  expected.retain(((top, base)) => hole.is_thick_enough(top, base, minimum))
+  (rows, flags) = (hole.table_rows(), hole.page.find("flags", "flag"))
+  expect rows.size == expected.size and flags.size == expected.size
+  for index, (top, base) in expected {
+    expect rows[index][..5] == [
+      F64(index + 1),
+      F64(hole.measured[top]),
+      F64(hole.measured[base]),
+      F64(rounded(hole.vertical[top])),
+      F64(rounded(hole.vertical[base])),
+    ]
+    expect is_near(flags[index].spot().y, hole.y(top))
+    expect is_near(flags[index].spot().y + flags[index].size("height"), hole.y(base))
+  }
+}
+
+test "the note counts just the readings that are left out" (readings: Readings) {
+  hole = drill(readings)
+  left_out = readings.size - hole.counted().size
+  notes = hole.page.find("chart", "note").filter(note => note.text().contains("climbs"))
+  expect notes.size == min(left_out, 1)
+  expect notes.all(note => note.text().contains("leaves out {left_out} reading"))
+}
+
+// Which reading a spot on the curve AT is, or none if it isn't at one.
+fn Hole.reading_at(self, spot: picture.Spot) -> Int? {
+  at = try ((spot.x - @page.body("track 1").spot().x) / 10.0).round().to_int(0, @readings.size - 1)
+  if is_near(spot.y, @y(at)) { at } else { none }
+}
+
+test "each counted reading is drawn at its depth, and joined just to its neighbors" (
+  readings: Readings,
+) {
+  hole = drill(readings)
+  joins = hole.joins()
+  marks = hole.page.shapes.filter(shape => shape.attribute("stroke") == "#000001")
+  lines = marks[1..].flat_map(path => path.lines())  // The first is the header's sample.
+  expect lines.map(((from, to)) => (hole.reading_at(from) else -1, hole.reading_at(to) else -1))
+    == joins
+
+  dots = marks.filter(shape => shape.source.starts_with("<circle")).map(dot => {
+    spot = picture.Spot { x: dot.origin.x + dot.size("cx"), y: dot.origin.y + dot.size("cy") }
+    hole.reading_at(spot) else -1
+  })
+
+  expect dots == hole.counted().filter(at => not joins.any(((a, b)) => at == a or at == b))
+}
+
+test "shading runs just between the readings that a curve joins" (readings: Readings) {
+  hole = drill(readings)
+  var shaded = List<(Int, Int)>()
+  for polygon in hole.page.shapes.filter(shape => shape.source.starts_with("<polygon")) {
+    side = polygon.corners().filter_map(corner => hole.reading_at(corner))
+    for at in 1..side.size { shaded.push((side[at - 1], side[at])) }
+  }
+
+  expect shaded == hole.joins()
+}
+
+test "an MD label gives where the hole first reached its depth, wherever a curve runs" (
+  readings: Readings,
+) {
+  hole = drill(readings)
+  labels = hole.page.depth_marks("middle faint")
+  for mark in hole.page.depth_marks("middle strong") {
+    first = hole.counted().filter(at => F64(hole.vertical[at]) == mark.depth).min()
+    var expected = first.map(at => F64(hole.measured[at]))
+    for (a, b) in hole.joins() {
+      part = (mark.depth - F64(hole.vertical[a])) / F64(hole.vertical[b] - hole.vertical[a])
+      if 0.0 < part < 1.0 {
+        expected = F64(hole.measured[a]) + part * F64(hole.measured[b] - hole.measured[a])
+      }
+    }
+
+    label = labels.first_where(label => label.y == mark.y)
+    expect (label is none) == (expected is none)
+    if label is some(found) and expected is some(along) {
+      expect (found.depth - along).abs() <= 0.051
+    }
+  }
+}
