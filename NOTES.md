@@ -4,11 +4,6 @@
 - **Where does a layer end?** Here it runs from its first passing reading to its last, since nothing
   is known to pass beyond them. Packages that give each reading half a step on either side report
   one step more for each layer.
-- **What about a hole that climbs again?** Here each vertical depth counts once, on the first pass.
-  Readings above the deepest one so far are left out, and the user is told how many. That can lose
-  good rock, against rule 2. A log of only a rising stretch totals 0.00, however good it is, and a
-  hole that rises and falls in one sand splits it into pieces that may each miss the minimum. Should
-  a depth that no earlier reading covered count, and should such pieces be joined?
 - **Is "thickness" vertical?** Here it is. The inputs don't give the dip of the beds, so it isn't
   the thickness across them.
 - **Does the minimum go by the printed thickness?** Here it does, so a layer of 0.4902 can meet 0.50.
@@ -26,11 +21,15 @@
   value, and 140 may be read as 14.
 
 ## Rules that must always hold
-1. A layer is flagged only where every measurement with a cutoff is present and passes.
-2. Good rock that's thick enough is always flagged, and a layer below the minimum never is.
-3. The printed thicknesses add up exactly to the printed total, and no rock is counted twice.
+1. A layer is flagged only where every measurement with a cutoff is present and passes, at every
+   reading along its part of the hole, left out or not.
+2. Good rock that's thick enough is flagged whole, whether the hole first met it falling or rising,
+   and a layer below the minimum never is.
+3. The printed thicknesses add up exactly to the printed total, and no vertical depth is counted
+   twice.
 4. Depths and thicknesses are vertical, and follow the survey.
 5. A curve never draws a false line: not across its track when it wraps, and not over missing data.
+   No curve or shading is drawn across readings that were left out.
 6. A curve that's off scale is never drawn in the stroke of one that's on scale.
 7. Shading appears only where the chosen curves have crossed.
 
@@ -38,7 +37,10 @@
 - Depths are read to four decimal places, and must be within 100,000 of the surface.
 - A layer's top and base are rounded to a hundredth. Its thickness is their difference, and that is
   what's compared with the minimum. A layer with no thickness, as in a level hole, never counts.
-- No curve or layer joins the readings on either side of those that were left out for climbing.
+- Readings at the same vertical depth are in the order that the hole was going: a later one is below
+  the others at the hole's deepest so far, and above them at its shallowest. A level start goes with
+  the way that the hole leaves it. An MD label at such a depth gives the first along the hole.
+- The note on gaps counts those up to the last reading that counts. Later ones change nothing.
 - With an even number of steps, the default `max_gap` goes by the shorter of the middle two.
 - Readings whose depths repeat or change direction are refused, and so is a curve that the config
   names but the file lacks or has twice. Columns that the config doesn't name aren't read.

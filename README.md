@@ -43,6 +43,17 @@ to the left of the second, and may have a `color` too.
 - If a LAS file seems to be cut short, the survey starts late or ends early, the readings have gaps
   or the hole climbs, a note says so, on the chart and on standard error.
 
+## Where the hole climbs
+The first pass decides each vertical depth, whether it was downward or upward. A reading is left out
+if it's strictly between the shallowest and the deepest of those before it, and the others count.
+
+- Two counted readings that are neighbors in depth are in one layer just if they, and all readings
+  along the hole between them, left out or not, pass with no gap. The minimum applies to the whole
+  layer.
+- Layers are numbered from the shallowest. Top MD and Base MD are those of the readings at a layer's
+  top and base, so Top MD may be the larger.
+- A curve or shading joins only readings that are neighbors both along the hole and in depth.
+
 ## What's proved and what's tested
 The proofs are about runs that finish. They don't rule out a crash, which is only tested for, with
 damaged inputs.
@@ -50,13 +61,13 @@ damaged inputs.
 | | Proved | Only tested |
 |-|-|-|
 | **Readings** | Those that are accepted run strictly down the hole, and none of `null_values` is taken for a measurement. | Reading the files and the config, finding each curve's column, the default nulls, and a LAS file's own `NULL` and depth unit. |
-| **Depths** | Each reading keeps its own values, at the vertical depth that the survey's conversion gives it. It's left out, and counted, just if an earlier reading was deeper. Neighbors are joined just if their step is within `max_gap`. | The conversion itself, against a walk along the hole. The default `max_gap`, and the notes. |
-| **Layers** | Every reading along a layer's part of the hole has each measurement with a cutoff, within its limits. A layer never crosses a gap, and its printed thickness is never below the minimum. (Rounding can add almost 0.01 to the true one.) Every unbroken run of such readings that's thick enough is inside one layer, unless some were left out because the hole climbs. No layers overlap, and the total is exactly the sum of their thicknesses. | Printing them in the table, and drawing their flags and labels. |
+| **Depths** | Each reading keeps its own values, at the vertical depth that the survey's conversion gives it. It's left out, and tallied, just if it's strictly between two earlier ones. Neighbors in depth are joined just if they're neighbors along the hole too, and their step is within `max_gap`. | The conversion itself, against a walk along the hole. The default `max_gap`, and the notes. |
+| **Layers** | Every reading along a layer's part of the hole, left out or not, has each measurement with a cutoff, within its limits. A layer never crosses a gap, and its printed thickness is never below the minimum. (Rounding can add almost 0.01 to the true one.) An unbroken run of such readings that's thick enough is inside one layer, if each is the deepest so far or each is the shallowest. So is any thick enough run of neighbors in depth with good, unbroken hole between each and the next. No layers overlap, and the total is exactly the sum of their thicknesses. | Printing them in the table, and drawing their flags and labels. |
 | **The depth axis** | It covers the depths that it's given, and is true to its scale to a hundredth of a pixel. | The lengths of a meter and a foot, the grid, and the TVD and MD labels. |
 | **Curves** | A curve has a point just for each value that's present and can be placed, at that reading's depth. Each piece is inside its track, and on the line between two joined readings, to a hundredth of a pixel. No piece of that line is left out, and only one that's on scale gets the on-scale class. | Placing a value on its scale, dots and arrows, headers and cutoff marks, writing the pieces into the SVG, and how the style sheet draws each class. |
 | **Shading** | An area spans only joined readings where both curves are present. It reaches a reading only if they've crossed there, and otherwise narrows to a point. | That it's between the curves that the config names, where that point is, that no crossing is missed, wrapping the areas, and writing them into the SVG. |
 
-Tests chart generated wells and read the SVG back as a person would. They find each curve, shaded
+Tests chart generated wells, both straight and winding, and read the SVG back as a person would. They find each curve, shaded
 area and flag by the printed depth labels and scale ends, and compare it with the readings. They
 read the style sheet, but don't render the picture. That the output never replaces an input is
 checked on each run.

@@ -83,7 +83,7 @@ pub fn read(text: Str) -> Config {
   config
 }
 
-// The curves to read. A sample's values are in this order.
+// The curves to read. A reading's values are in this order.
 pub fn Config.curves(self) -> List<Text> {
   var names = List<Text>()
   for cutoff in @cutoffs { names.push_unique(cutoff.curve.upper_ascii()) }

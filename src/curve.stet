@@ -1,6 +1,7 @@
 // Draws one curve, with the track's top left corner as the origin.
 import markup
 import ./axis { Axis }
+import ./readings { Row }
 import ./scale { Place, Scale, Side }
 import ./svg { Pen, px }
 import ./well { Sample }
@@ -9,7 +10,7 @@ import ./wrap { Height, Lap, Plot, Point, width }
 // A curve's readings, placed in its track. `beyond` has those that are too far off scale to wrap.
 pub data Trace { plots: List<Plot>, beyond: List<(Side, Height)> }
 
-pub fn Trace.new(samples: [Sample], column: Size, scale: Scale, axis: Axis) -> Trace {
+pub fn Trace.new(samples: [Sample], rows: [Row], column: Size, scale: Scale, axis: Axis) -> Trace {
   claim result.plots.size == samples.size
 
   // A curve breaks wherever the readings do.
@@ -17,7 +18,7 @@ pub fn Trace.new(samples: [Sample], column: Size, scale: Scale, axis: Axis) -> T
 
   // There's a point just for a value that's present and can be placed, at its own sample's depth.
   claim every i in 0..samples.size {
-    if samples[i].values[column] is some(value) and scale.place(value) is :at(x) {
+    if rows[samples[i].row].values[column] is some(value) and scale.place(value) is :at(x) {
       result.plots[i].point is some(point)
         and point.x == x
         and point.y == axis.y(samples[i].vertical)
@@ -30,7 +31,7 @@ pub fn Trace.new(samples: [Sample], column: Size, scale: Scale, axis: Axis) -> T
   for sample in samples {
     y = axis.y(sample.vertical)
     var point: Point? = none
-    if sample.values[column] is some(value) {
+    if rows[sample.row].values[column] is some(value) {
       match scale.place(value) {
         :at(x) => point = Point { x, y }
         :beyond(side) => trace.beyond.push((side, y))

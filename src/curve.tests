@@ -8,11 +8,11 @@ fn drawn(values: [F64?], gaps: [Int] = [], depth_scale: Int = 1152) -> List<Text
     measured: Distance(index * 10),
     vertical: Distance(index * 10),
     is_joined: index > 0 and not gaps.has(index),
-    values: [values[index]],
   })
 
   trace = Trace(
     samples,
+    samples.map(sample => Row { measured: sample.measured, values: [values[sample.row]] }),
     0,
     Scale { kind: :linear, left: 0.0, right: 220.0 },
     Axis(0, 1000, :ft, depth_scale),

@@ -1,12 +1,13 @@
 // Picks the layers of rock that meet the cutoffs.
 import ./depth { Depth }
-import ./well { Sample, Well }
+import ./readings { Row }
+import ./well { Well, is_gap }
 
 // Each depth is rounded once, to the places that are printed. Thicknesses and the total are worked
 // out from the rounded depths, so that a reader's own sums come out the same.
 pub type Length = Decimal(2)
 
-// Both limits are inclusive, and `column` is the curve's position in a sample's values.
+// Both limits are inclusive, and `column` is the curve's position in a reading's values.
 pub data Cutoff { column: Size, min: F64?, max: F64? }
 
 // `first` and `last` are the positions of the samples at the layer's top and base.
@@ -21,47 +22,64 @@ pub fn rounded(depth: Depth) -> Length {
   Length.units((depth.units + 50).floor_div(100))
 }
 
-pub spec fn is_good(sample: Sample, cutoffs: [Cutoff]) -> Bool {
+pub spec fn is_good(row: Row, cutoffs: [Cutoff]) -> Bool {
   every cutoff in cutoffs {
-    cutoff.column < sample.values.size
-      and sample.values[cutoff.column] is some(value)
+    cutoff.column < row.values.size
+      and row.values[cutoff.column] is some(value)
       and (if cutoff.min is some(low) { value >= low })
       and (if cutoff.max is some(high) { value <= high })
   }
 }
 
-// Every sample from `first` to `last` is good, and no readings are missing between them.
-pub spec fn is_good_stretch(samples: [Sample], cutoffs: [Cutoff], first: Int, last: Int) -> Bool {
-  0 <= first <= last < samples.size and every i in first..=last {
-    is_good(samples[i], cutoffs) and (i == first or samples[i].is_joined)
+// Readings `a` and `b` are good, and so are all between them along the hole, with no gap.
+pub spec fn is_good_between(well: Well, cutoffs: [Cutoff], a: Int, b: Int) -> Bool {
+  (start, end) = (min(a, b), max(a, b))
+  0 <= start and end < well.rows.size and every at in start..=end {
+    is_good(well.rows[at], cutoffs)
+      and (at == start or well.rows[at].measured - well.rows[at - 1].measured <= well.max_gap)
+  }
+}
+
+// The hole is good from each sample to the next, from `first` down to `last`.
+pub spec fn is_good_stretch(well: Well, cutoffs: [Cutoff], first: Int, last: Int) -> Bool {
+  0 <= first < last < well.samples.size and every i in first + 1..=last {
+    is_good_between(well, cutoffs, well.samples[i - 1].row, well.samples[i].row)
   }
 }
 
 // Each good stretch that's thick enough is inside one of the layers.
-pub spec fn misses_none(
-  layers: [Layer],
-  samples: [Sample],
-  cutoffs: [Cutoff],
-  minimum: Length,
-) -> Bool {
-  every first in 0..samples.size {
-    every last in first..samples.size {
-      thickness = rounded(samples[last].vertical) - rounded(samples[first].vertical)
-      if is_good_stretch(samples, cutoffs, first, last) and thickness >= minimum and thickness > 0 {
+pub spec fn misses_none(layers: [Layer], well: Well, cutoffs: [Cutoff], minimum: Length) -> Bool {
+  every first in 0..well.samples.size {
+    every last in first..well.samples.size {
+      thickness = rounded(well.samples[last].vertical) - rounded(well.samples[first].vertical)
+      if is_good_stretch(well, cutoffs, first, last) and thickness >= minimum and thickness > 0 {
         any layer in layers { layer.first <= first and last <= layer.last }
       }
     }
   }
 }
 
-fn Cutoff.admits(self, sample: Sample) -> Bool {
-  value = sample.values[@column] else return false
+fn Cutoff.admits(self, row: Row) -> Bool {
+  value = row.values[@column] else return false
   if @min is some(low) and not (value >= low) { return false }
   if @max is some(high) { value <= high } else { true }
 }
 
-fn passes(sample: Sample, cutoffs: [Cutoff]) -> Bool {
-  cutoffs.all(cutoff => cutoff.admits(sample))
+fn passes(row: Row, cutoffs: [Cutoff]) -> Bool { cutoffs.all(cutoff => cutoff.admits(row)) }
+
+// Over a whole well, this walks each step of the hole twice at most: once for the depths that the
+// hole reached by rising, and once for those that it reached by falling.
+fn passes_between(well: Well, cutoffs: [Cutoff], a: Size, b: Size) -> Bool {
+  require a < well.rows.size, b < well.rows.size
+  claim result == is_good_between(well, cutoffs, a, b)
+
+  (start, end) = (min(a, b), max(a, b))
+  for at in start..end + 1 {
+    if not passes(well.rows[at], cutoffs) { return false }
+    if at > start and is_gap(well.rows, at, well.max_gap) { return false }
+  }
+
+  true
 }
 
 pub fn pick(well: Well, cutoffs: [Cutoff], minimum: Length) -> List<Layer> {
@@ -69,7 +87,7 @@ pub fn pick(well: Well, cutoffs: [Cutoff], minimum: Length) -> List<Layer> {
 
   // A layer is good rock throughout, lies at its samples' depths, and is thick enough.
   claim every layer in result {
-    is_good_stretch(samples, cutoffs, layer.first, layer.last)
+    is_good_stretch(well, cutoffs, layer.first, layer.last)
       and layer.top == rounded(samples[layer.first].vertical)
       and layer.base == rounded(samples[layer.last].vertical)
       and layer.base - layer.top >= minimum
@@ -82,16 +100,14 @@ pub fn pick(well: Well, cutoffs: [Cutoff], minimum: Length) -> List<Layer> {
   }
 
   // No good rock that's thick enough is missed, or split between layers.
-  claim misses_none(result, samples, cutoffs, minimum)
+  claim misses_none(result, well, cutoffs, minimum)
 
   var layers = List<Layer>(), next = 0
   while next < well.samples.size {
     first = next
     next += 1
-    if not passes(well.samples[first], cutoffs) { continue }
     while next < well.samples.size
-        and well.samples[next].is_joined
-        and passes(well.samples[next], cutoffs) {
+        and passes_between(well, cutoffs, well.samples[next - 1].row, well.samples[next].row) {
       next += 1
     }
 

@@ -3,6 +3,7 @@ part proofs/study
 
 import ./config { Config, DepthUnit }
 import ./depth { Depth, Distance }
+import ./first_pass { is_deepest_yet, is_shallowest_yet }
 import ./input { Invalid }
 import ./las
 import ./layers { Layer }
@@ -116,13 +117,10 @@ spec fn is_good_rock(
   }
 }
 
-// None of the readings from `first` to `last` comes after a deeper one.
-spec fn is_first_pass(rows: [Row], survey: Survey, first: Int, last: Int) -> Bool {
-  0 <= first <= last < rows.size and every at in first..=last {
-    every before in 0..at {
-      survey.vertical_depth(rows[before].measured) <= survey.vertical_depth(rows[at].measured)
-    }
-  }
+// None of the readings from `first` to `last` comes after a deeper one, or none after a shallower.
+spec fn is_first_pass(depths: [Depth], first: Int, last: Int) -> Bool {
+  (every at in first..=last { is_deepest_yet(depths, at) })
+    or (every at in first..=last { is_shallowest_yet(depths, at) })
 }
 
 spec fn is_thick_enough(top: Depth, base: Depth, config: Config) -> Bool {
@@ -132,41 +130,54 @@ spec fn is_thick_enough(top: Depth, base: Depth, config: Config) -> Bool {
 
 spec fn deserves_flag(
   rows: [Row],
-  survey: Survey,
+  depths: [Depth],
   config: Config,
   max_gap: Distance,
   first: Int,
   last: Int,
 ) -> Bool {
   is_good_rock(rows, config, max_gap, first, last)
-    and is_first_pass(rows, survey, first, last)
-    and is_thick_enough(
-      survey.vertical_depth(rows[first].measured),
-      survey.vertical_depth(rows[last].measured),
-      config,
-    )
+    and last < depths.size
+    and is_first_pass(depths, first, last)
+    and (is_thick_enough(depths[first], depths[last], config)
+      or is_thick_enough(depths[last], depths[first], config))
+}
+
+spec fn has_reading(logged: Well, layer: Layer, row: Int) -> Bool {
+  layer.last < logged.samples.size
+    and any i in layer.first..=layer.last { logged.samples[i].row == row }
 }
 
 // One layer has all of the readings from `first` to `last`.
 spec fn is_flagged(logged: Well, picked: [Layer], first: Int, last: Int) -> Bool {
   any layer in picked {
-    layer.first <= layer.last < logged.samples.size
-      and logged.samples[layer.first].row <= first
-      and last <= logged.samples[layer.last].row
+    every row in first..=last { has_reading(logged, layer, row) }
   }
 }
 
 pub fn Study.new(title: Str, take found: Readings, survey: Survey, config: Config) -> Study {
   spec rows = (old found).rows
+  spec depths = well.vertical_depths(rows, survey)
   spec samples = result.well.samples
 
   claim if config.max_gap is some(limit) { result.well.max_gap == limit }
 
-  // Nobody is sent to a layer with a bad or missing reading anywhere along its part of the hole, or
-  // to one that the survey makes thinner than the team's minimum.
+  // Nobody is sent to a layer with a bad or missing reading anywhere along its part of the hole,
+  // which is between any two of its samples, and takes in the readings that were left out.
+  claim every layer in result.layers {
+    every i in layer.first..=layer.last {
+      every j in layer.first..=layer.last {
+        if samples[i].row <= samples[j].row {
+          is_good_rock(rows, config, result.well.max_gap, samples[i].row, samples[j].row)
+        }
+      }
+    }
+  }
+
+  // Nor is anyone sent to one that the survey makes thinner than the team's minimum.
   claim every layer in result.layers {
     (first, last) = (samples[layer.first].row, samples[layer.last].row)
-    is_good_rock(rows, config, result.well.max_gap, first, last)
+    layer.first < layer.last
       and layer.top == layers.rounded(survey.vertical_depth(rows[first].measured))
       and layer.base == layers.rounded(survey.vertical_depth(rows[last].measured))
       and layer.base - layer.top >= config.min_thickness
@@ -177,10 +188,11 @@ pub fn Study.new(title: Str, take found: Readings, survey: Survey, config: Confi
     every j in i + 1..result.layers.size { result.layers[i].base <= result.layers[j].top }
   }
 
-  // No good rock that's thick enough is missed or split, on the hole's first pass through it.
+  // No good rock that's thick enough is missed or split, whether the hole first met it falling or
+  // rising.
   claim every first in 0..rows.size {
     every last in first..rows.size {
-      if deserves_flag(rows, survey, config, result.well.max_gap, first, last) {
+      if deserves_flag(rows, depths, config, result.well.max_gap, first, last) {
         is_flagged(result.well, result.layers, first, last)
       }
     }
@@ -192,16 +204,25 @@ pub fn Study.new(title: Str, take found: Readings, survey: Survey, config: Confi
   logged = Well(take found.rows, survey, max_gap)
   cutoffs = config.cutoffs_by_column()
   picked = layers.pick(logged, cutoffs, config.min_thickness)
-  prove stands_for(logged, rows, config, cutoffs) and keeps_order(logged.samples)
-  proof stretches_are_good_rock(logged, rows, config, cutoffs)
+  prove agree(rows, config, cutoffs)
+  prove every layer in picked {
+    every i in layer.first..=layer.last {
+      every j in layer.first..=layer.last {
+        is_good_between(logged, cutoffs, logged.samples[i].row, logged.samples[j].row)
+      }
+    }
+  } by {
+    stretch_is_good_throughout(logged, cutoffs, layer.first, layer.last)
+  }
+
   prove every first in 0..rows.size {
     every last in first..rows.size {
-      if deserves_flag(rows, survey, config, max_gap, first, last) {
+      if deserves_flag(rows, depths, config, max_gap, first, last) {
         is_flagged(logged, picked, first, last)
       }
     }
   } by {
-    good_rock_is_picked(logged, rows, config, cutoffs, picked, first, last)
+    pass_is_picked(logged, depths, config, cutoffs, picked, first, last)
   }
 
   Study {

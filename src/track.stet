@@ -81,7 +81,8 @@ fn cutoff_marks(study: Study, column: Size, scale: Scale, color: Str, axis: Axis
 // `first_color` is the place in the palette for the track's first curve.
 pub fn draw(study: Study, track: Track, axis: Axis, header: Int, first_color: Int) -> List<Html> {
   traces = track.curves.map(curve => {
-    Trace(study.well.samples, study.config.column(curve.curve), track.scale_of(curve), axis)
+    column = study.config.column(curve.curve)
+    Trace(study.well.samples, study.well.rows, column, track.scale_of(curve), axis)
   })
 
   var parts = grid(track.scale_of(track.curves[0]), axis), curves = List<Html>()

@@ -20,12 +20,13 @@ test "a lost row is a gap, but an uneven step isn't" {
   expect (well.gaps, well.left_out) == (1, 0)
 }
 
-test "a hole that climbs is only counted again once it's deeper than before" {
-  // It levels out at 100, climbs until 300, and is back at its deepest by 500.
+test "a hole that climbs is only counted again at its shallowest or deepest so far" {
+  // It levels out at 100, is back at its first depth by 200, and climbs until 300. Then it falls,
+  // and is back at its deepest by 500.
   well = well_of("0,60\n200,120\n400,60", [0, 100, 200, 300, 400, 500, 600])
   expect well.samples.map(sample => (sample.measured, sample.is_joined))
-    == [(0, false), (100, true), (500, false), (600, true)]
-  expect (well.gaps, well.left_out) == (0, 3)
+    == [(300, false), (200, true), (0, false), (100, true), (500, false), (600, true)]
+  expect (well.gaps, well.left_out) == (0, 1)
 }
 
 test "a vertical depth is traced back to the hole, where there are readings" {
@@ -36,6 +37,18 @@ test "a vertical depth is traced back to the hole, where there are readings" {
 
 test "a level stretch is traced back to where it begins" {
   expect well_of("0,90", [10, 11, 12]).measured_at(0) == 10
+}
+
+test "a level stretch in a rising hole is traced back to where it begins too" {
+  well = well_of("0,90\n20,90\n40,120", [10, 20, 30])
+  expect well.samples.map(sample => sample.measured) == [30, 20, 10]
+  expect well.measured_at(0) == 10
+}
+
+test "a gap among left-out readings is counted if a later reading counts" {
+  stations = "0,60\n200,120\n400,60"
+  expect well_of(stations, [0, 50, 100, 150, 450, 500, 550]).gaps == 1
+  expect well_of(stations, [0, 50, 100, 150, 450]).gaps == 0
 }
 
 test "the usual step is the median, whichever steps come first" {
@@ -51,24 +64,26 @@ test "matches a model that compares each reading with all those before it" (step
   depths: List<Depth> = List.filled_by(steps.size, at => Distance(steps[..at].sum(step => step)))
   rows = List.filled_by(depths.size, at => Row { measured: depths[at], values: [F64(at)] })
   verticals = depths.map(measured => path.vertical_depth(measured))
-  is_kept = List.filled_by(rows.size, at => verticals[..at].all(above => above <= verticals[at]))
+  kept = List.filled_by(rows.size, at => at).filter(at => {
+    verticals[..at].all(before => before <= verticals[at])
+      or verticals[..at].all(before => before >= verticals[at])
+  })
 
-  var expected = List<Sample>(), gaps = 0
-  for at, row in rows {
-    if not is_kept[at] { continue }
-    has_neighbor = at > 0 and is_kept[at - 1]
-    is_joined = has_neighbor and steps[at - 1] <= 3
-    if has_neighbor and not is_joined { gaps += 1 }
-    expected.push(Sample {
-      row: at,
-      measured: row.measured,
-      vertical: verticals[at],
-      is_joined,
-      values: row.values,
-    })
+  top_down = kept.sorted_by(at => {
+    is_rising = verticals[..at].any(before => before > verticals[at])
+    (verticals[at].units, if is_rising { -at } else { at })
+  })
+
+  var expected = List<Sample>()
+  for at in top_down {
+    is_joined = expected.last() is some(above)
+      and (above.row - at).abs() == 1
+      and steps[min(above.row, at)] <= 3
+    expected.push(Sample { row: at, measured: depths[at], vertical: verticals[at], is_joined })
   }
 
   well = Well(rows, path, 3)
-  expect well.samples == expected
-  expect (well.gaps, well.left_out) == (gaps, is_kept.count(kept => not kept))
+  expect well.rows == rows and well.samples == expected
+  expect well.gaps == steps[..kept.last() else 0].count(step => step > 3)
+  expect well.left_out == rows.size - kept.size
 }
