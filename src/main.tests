@@ -450,3 +450,19 @@ test "the first pass decides a depth, even if the hole later finds good rock the
     }
   })
 }
+
+const vertical = "MD,INC,AZI\n0,0,0\n200,0,0\n"
+
+test "a value in a layer that looks like a null gets a note, and the layer stays" with scenarios {
+  with_tool(() => {
+    expect pick_sand("MD,GR\n100,30\n101,-999.99\n102,30\n103,90\n", vertical) == CommandResult {
+      stdout: """
+        Layer  Top MD  Base MD  Top TVD  Base TVD  Thickness (m)
+            1  100.00   102.00   100.00    102.00           2.00
+        Total                                               2.00
+
+        """,
+      stderr: "welllog: note: GR is -999.99 in a layer, at MD 101 m. If that means missing, list it in null_values.\n",
+    }
+  })
+}
