@@ -466,3 +466,24 @@ test "a value in a layer that looks like a null gets a note, and the layer stays
     }
   })
 }
+
+test "each curve that has a cutoff but no min gets one note about nulls" with scenarios {
+  with_tool(() => {
+    write_file("log", "MD,GR,RT,SP\n1,30,-2000,-1000\n2,-1500,-3000,-1000\n3,-1600,20,-1000")
+    cases: List<(Text, List<Text>)> = [
+      (`{"curve": "GR", "max": 60}`, ["GR is -1500"]),
+      (`{"curve": "RT"}, {"curve": "GR", "max": 60}`, ["RT is -2000", "GR is -1500"]),
+      (`{"curve": "gr", "max": 60}, {"curve": "GR", "max": 70}`, ["GR is -1500"]),
+      (`{"curve": "GR", "min": -5000}, {"curve": "RT", "max": 60}`, ["RT is -2000"]),
+      (`{"curve": "GR", "max": 60}, {"curve": "gr", "min": -5000}`, []),
+    ]
+    tracks = `[{"curves": [{"curve": "SP", "left": 0, "right": 1}]}]`
+    for (cutoffs, expected) in cases {
+      write_file("team", "\{\"cutoffs\": [{cutoffs}], \"tracks\": {tracks}}")
+      answer = run_command(inputs)
+      expect answer.stdout.ends_with(" 1.00\n")
+      expect answer.stderr.lines().map(line => Text(line.cut_text(" in a layer").0))
+        == expected.map(start => "welllog: note: {start}")
+    }
+  })
+}

@@ -22,8 +22,9 @@ table Step | length: Int {
 // Most rock is good, so that layers are often long.
 table Rock | gamma: Text | is_good: Bool {
   sand     | "30"        | true
-  clean    | "10"        | true
-  silty    | "50"        | true
+  low      | "-998.9"    | true
+  suspect  | "-999"      | true
+  absurd   | "-99999"    | true
   marginal | "60"        | true
   shale    | "90"        | false
   missing  | ""          | false
@@ -35,7 +36,8 @@ type Minimum = Length where 0 <= it <= 2
 
 // The curve AT is ten pixels further right at each reading, and is shaded as far as EDGE.
 const team = """
-  "max_gap": 6, "depth_scale": 20, "cutoffs": [\{"curve": "GR", "max": 60}], "tracks": [\{
+  "max_gap": 6, "depth_scale": 20, "null_values": [],
+  "cutoffs": [\{"curve": "GR", "max": 60}], "tracks": [\{
     "curves": [
       \{"curve": "AT", "left": 0, "right": 22, "color": "#000001"},
       \{"curve": "EDGE", "left": 0, "right": 22}
@@ -91,6 +93,20 @@ fn Hole.is_thick_enough(self, a: Int, b: Int, minimum: Length) -> Bool {
   thickness.abs() >= minimum and thickness != 0
 }
 
+// The readings at the top and base of each layer.
+fn Hole.layers(self, minimum: Length) -> List<(Int, Int)> {
+  var runs = List<(Int, Int)>()
+  for at in @counted() {
+    if runs.last() is some((_, above)) and @is_good_between(above, at) {
+      runs[runs.size - 1].1 = at
+    } else {
+      runs.push((at, at))
+    }
+  }
+
+  runs.filter(((top, base)) => @is_thick_enough(top, base, minimum))
+}
+
 // The pairs of readings that a curve joins, each with the shallower first.
 fn Hole.joins(self) -> List<(Int, Int)> {
   order = @counted()
@@ -143,16 +159,7 @@ test "all of the hole from a layer's top to its base is good, and no depth is co
 
 test "the table and the flags have just the model's layers" (readings: Readings, minimum: Minimum) {
   hole = drill(readings, minimum)
-  var expected = List<(Int, Int)>()
-  for at in hole.counted() {
-    if expected.last() is some((_, above)) and hole.is_good_between(above, at) {
-      expected[expected.size - 1].1 = at
-    } else {
-      expected.push((at, at))
-    }
-  }
-
-  expected.retain(((top, base)) => hole.is_thick_enough(top, base, minimum))
+  expected = hole.layers(minimum)
   (rows, flags) = (hole.table_rows(), hole.page.find("flags", "flag"))
   expect rows.size == expected.size and flags.size == expected.size
   for index, (top, base) in expected {
@@ -174,6 +181,34 @@ test "the note counts just the readings that are left out" (readings: Readings) 
   notes = hole.page.find("chart", "note").filter(note => note.text().contains("climbs"))
   expect notes.size == min(left_out, 1)
   expect notes.all(note => note.text().contains("leaves out {left_out} reading"))
+}
+
+// Whether a reading is between two of a layer's own along the hole, or is one of them.
+fn Hole.is_along_layer(self, at: Int, minimum: Length) -> Bool {
+  order = @counted()
+  @layers(minimum).any(((top, base)) => {
+    (some(first), some(last)) = (order.find(top), order.find(base)) else panic("they both count")
+    members = order[first..last + 1]
+    members.any(member => member <= at) and members.any(member => member >= at)
+  })
+}
+
+test "a note gives the first value along any layer that looks like a null" (
+  readings: Readings,
+  minimum: Minimum,
+) {
+  hole = drill(readings, minimum)
+  first = List.filled_by(readings.size, at => at).first_where(at => {
+    readings[at].rock is :suspect | :absurd and hole.is_along_layer(at, minimum)
+  })
+
+  notes = hole.page.find("chart", "note").filter(note => note.text().contains("null_values"))
+  if first is some(at) {
+    start = "GR is {readings[at].rock.gamma} in a layer, at MD {hole.measured[at]} m."
+    expect notes.size == 1 and notes[0].text().starts_with(start)
+  } else {
+    expect notes.is_empty()
+  }
 }
 
 // Which reading a spot on the curve AT is, or none if it isn't at one.
