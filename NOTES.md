@@ -41,6 +41,7 @@
   the others at the hole's deepest so far, and above them at its shallowest. A level start goes with
   the way that the hole leaves it. An MD label at such a depth gives the first along the hole.
 - The note on gaps counts those up to the last reading that counts. Later ones change nothing.
+- A curve with several cutoffs gets the note on unlisted nulls only if none of them has a `min`.
 - With an even number of steps, the default `max_gap` goes by the shorter of the middle two.
 - Readings whose depths repeat or change direction are refused, and so is a curve that the config
   names but the file lacks or has twice. Columns that the config doesn't name aren't read.

@@ -41,7 +41,9 @@ to the left of the second, and may have a `color` too.
 - A value that would wrap more than nine times, or is zero or less on a log scale, is an arrow at the
   edge. A reading with no neighbor to join is a dot.
 - If a LAS file seems to be cut short, the survey starts late or ends early, the readings have gaps
-  or the hole climbs, a note says so, on the chart and on standard error.
+  or some are left out because the hole climbs, a note says so, on the chart and on standard error.
+- If a curve whose cutoff has no `min` is -999 or less along a layer, that may be a null that isn't
+  in `null_values`. The layer stays, and a note gives the first such value along the hole.
 
 ## Where the hole climbs
 The first pass decides each vertical depth, whether it was downward or upward. A reading is left out

@@ -120,6 +120,24 @@ pub fn pick(well: Well, cutoffs: [Cutoff], minimum: Length) -> List<Layer> {
   layers
 }
 
+// The positions of the readings along any layer's part of the hole, left out or not, in order.
+pub fn readings_along(well: Well, layers: [Layer]) -> List<Size> {
+  var is_along = List.filled(well.rows.size, false)
+  for layer in layers {
+    for i in layer.first..layer.last {
+      (a, b) = (well.samples[i].row, well.samples[i + 1].row)
+      for at in min(a, b)..=max(a, b) { is_along[at] = true }
+    }
+  }
+
+  var positions = List<Size>()
+  for at in 0..is_along.size {
+    if is_along[at] { positions.push(at) }
+  }
+
+  positions
+}
+
 pub fn total(layers: [Layer]) -> Length {
   claim result == layers.sum(layer => layer.base - layer.top)
 

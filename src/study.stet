@@ -92,6 +92,30 @@ fn notes_on(well: Well, survey: Survey, logged_end: Depth, unit: Str) -> List<Te
   notes
 }
 
+// A value that's this low or lower may be a null that the config doesn't list.
+const suspect_value = -999.0
+
+// Only a `min` keeps such a value out of a layer.
+fn notes_on_unlisted_nulls(well: Well, picked: [Layer], config: Config) -> List<Text> {
+  var notes = List<Text>()
+  along = layers.readings_along(well, picked)
+  for column, curve in config.curves() {
+    cutoffs = config.cutoffs_by_column().filter(cutoff => cutoff.column == column)
+    if cutoffs.is_empty() or cutoffs.any(cutoff => cutoff.min is not none) { continue }
+    for at in along {
+      if well.rows[at].values[column] is some(value) and value <= suspect_value {
+        place = "MD {short(well.rows[at].measured)} {config.depth_unit.name}"
+        notes.push(
+          "{curve} is {value} in a layer, at {place}. If that means missing, list it in null_values."
+        )
+        break
+      }
+    }
+  }
+
+  notes
+}
+
 // Every measurement that the team has a cutoff for is present, and within its limits.
 spec fn qualifies(row: Row, config: Config) -> Bool {
   every cutoff in config.cutoffs {
@@ -225,12 +249,13 @@ pub fn Study.new(title: Str, take found: Readings, survey: Survey, config: Confi
     pass_is_picked(logged, depths, config, cutoffs, picked, first, last)
   }
 
+  nulls = notes_on_unlisted_nulls(logged, picked, config)
   Study {
     title,
     config,
     units: found.units,
     layers: picked,
-    notes: lost + notes_on(logged, survey, logged_end, config.depth_unit.name),
+    notes: lost + notes_on(logged, survey, logged_end, config.depth_unit.name) + nulls,
     well: logged,
   }
 }
