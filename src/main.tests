@@ -487,3 +487,19 @@ test "each curve that has a cutoff but no min gets one note about nulls" with sc
     }
   })
 }
+
+const azimuth_note = "welllog: note: The survey has no azimuth column (AZI), so the hole is taken to keep one bearing.\n"
+
+const one_meter = """
+  Layer  Top MD  Base MD  Top TVD  Base TVD  Thickness (m)
+      1  100.00   102.00    50.00     51.00           1.00
+  Total                                               1.00
+
+  """
+
+test "a survey with no known azimuth column keeps one bearing, with a note" with scenarios {
+  with_tool(() => {
+    expect pick_sand(sand_log(100, 102, 1), "MD,INC,AZI_GRID\n0,60,10\n200,60,80\n")
+      == CommandResult { stdout: one_meter, stderr: azimuth_note }
+  })
+}
