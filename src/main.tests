@@ -503,3 +503,21 @@ test "a survey with no known azimuth column keeps one bearing, with a note" with
       == CommandResult { stdout: one_meter, stderr: azimuth_note }
   })
 }
+
+test "whatever the azimuths are called, they're used, or don't matter, or there's a note"
+    with scenarios {
+  with_tool(() => {
+    (name, is_known) = each(("azimuth", true), ("AZM", true), ("Bearing", false), ("", false))
+    for tilts in [[0, 0, 0], [1, 0, 0], [0, 40, 0], [0, 0, 1], [60, 60, 60]] {
+      rows = "0,{tilts[0]},10\n101,{tilts[1]},80\n200,{tilts[2]},170"
+      known = pick_sand(sand_log(100, 102, 1), "MD,INC,AZI\n{rows}")
+      answer = pick_sand(sand_log(100, 102, 1), "MD,INC,{name}\n{rows}")
+      expect known.exit_code == 0 and known.stderr == ""
+      if is_known or tilts.all(tilt => tilt == 0) {
+        expect answer == known
+      } else {
+        expect answer.exit_code == 0 and answer.stderr == azimuth_note
+      }
+    }
+  })
+}
