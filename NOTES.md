@@ -8,14 +8,11 @@
   the thickness across them.
 - **Does the minimum go by the printed thickness?** Here it does, so a layer of 0.4902 can meet 0.50.
   Going by the true one would exclude some layers that would print as 0.50.
-- **Should a cutoff's curve be checked for sense?** Here it isn't. A null that isn't listed, such as
-  -999.99, passes a cutoff that only has a `max`. A porosity of 2 % passes a `min` of 0.1, even if
-  the config's `unit` says v/v, which only labels the track. A `min` and a `max` together stop both.
+- **Should a cutoff's curve be checked for sense?** Here it isn't. A porosity of 2 % passes a `min`
+  of 0.1, even if the config's `unit` says v/v, which only labels the track.
 - **Should `max_gap` be required?** Its default goes by the file's own steps, so three readings that
   are 500 m apart make one layer. Where a file mixes sampling rates, the coarser part can be all
   gaps, with a note.
-- **Should a survey with no azimuth get a note?** Here it doesn't, so a column with an unknown name,
-  such as `AZI_GRID`, is ignored in silence. That moves the example's layers by about 0.04 m.
 - **Should a last row with no line ending get a note?** Here it doesn't, since whole files often end
   that way. So a CSV that was cut short isn't noticed, nor is a LAS file cut inside its very last
   value, and 140 may be read as 14.

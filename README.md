@@ -16,7 +16,8 @@ can't be read, and 3 if the output can't be written.
 `DEPT` or `DEPTH`, and may run up or down. A blank, `NaN` or a null value is a missing measurement.
 
 **The survey** is CSV with the columns `MD`, `INC` and `AZI`, in the readings' depth unit and in
-degrees. Without `AZI`, the hole keeps one bearing. Depths are converted by minimum curvature.
+degrees. Without `AZI`, the hole keeps one bearing, and a note says so unless every inclination is
+zero. Depths are converted by minimum curvature.
 
 **The config** is JSON, such as [example/team.json](example/team.json). Curves are named in any case.
 

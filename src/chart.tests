@@ -219,6 +219,9 @@ test "the key has each stroke beside its meaning" {
 test "what was assumed is noted on the chart" {
   expect plain_page().find("chart", "note").map(note => note.text())
     == ["The survey ends at 0 m. Below that, the hole is taken to go straight on."]
+  slanted = picture.draw("MD,GR,RT\n1,30,20\n2,30,20", "0,60\n9,60", team)
+  expect slanted.find("chart", "note").map(note => note.text())
+    == ["The survey has no azimuth column (AZI), so the hole is taken to keep one bearing."]
 }
 
 test "the table reads across in rows, under headings in the team's unit" {

@@ -57,7 +57,7 @@ test "reads LAS with a byte-order mark and Latin-1, if its depths are in the tea
 
 test "says what it assumed and what it left out" with scenarios {
   with_tool(() => {
-    write_file("survey", "MD,INC\n0,0\n106,90\n107,100")
+    write_file("survey", "MD,INC,AZI\n0,0,0\n106,90,0\n107,100,0")
     write_file("log", readings_csv.replace("102,40,30\n", ""))
     expect run_command(inputs).stderr == """
       welllog: note: The survey ends at 107 m. Below that, the hole is taken to go straight on.
@@ -220,7 +220,7 @@ test "a LAS file is read only if its depth unit is the team's, however it's spel
 
 test "a survey that ends at the last reading needs no note" with scenarios {
   with_tool(() => {
-    write_file("survey", "MD,INC\n0,60\n108,60")
+    write_file("survey", "MD,INC,AZI\n0,60,0\n108,60,0")
     expect run_command(inputs) == CommandResult { stdout: table }
   })
 }
@@ -299,7 +299,7 @@ test "a STRT or STOP that's blank, null or among the readings needs no note" wit
 
 test "a survey that starts below the surface gets a note" with scenarios {
   with_tool(() => {
-    write_file("survey", "MD,INC\n105,60\n200,60")
+    write_file("survey", "MD,INC,AZI\n105,60,0\n200,60,0")
     expect run_command(inputs).stderr
       == "welllog: note: The survey starts at 105 m. Above that, the hole is taken to bend evenly from vertical at depth zero.\n"
   })
@@ -308,13 +308,13 @@ test "a survey that starts below the surface gets a note" with scenarios {
 test "a survey that has lost stations from either end gives the same layers, or a note"
     with scenarios {
   with_tool(() => {
-    stations = ["0,5", "50,40", "103,45", "106,70", "110,50", "200,60"]
-    write_file("survey", "MD,INC\n{stations.join("\n")}")
+    stations = ["0,5,0", "50,40,0", "103,45,0", "106,70,0", "110,50,0", "200,60,0"]
+    write_file("survey", "MD,INC,AZI\n{stations.join("\n")}")
     whole = run_command(inputs)
     expect whole.exit_code == 0 and whole.stderr == ""
     for first in 0..stations.size {
       for last in first..stations.size {
-        write_file("survey", "MD,INC\n{stations[first..last + 1].join("\n")}")
+        write_file("survey", "MD,INC,AZI\n{stations[first..last + 1].join("\n")}")
         answer = run_command(inputs)
         expect answer == whole or answer.stderr.starts_with("welllog: note: The survey ")
       }

@@ -74,6 +74,10 @@ fn notes_on(well: Well, survey: Survey, logged_end: Depth, unit: Str) -> List<Te
     notes.push("The survey ends at {end} {unit}. Below that, the hole is taken to go straight on.")
   }
 
+  if survey.assumes_bearing {
+    notes.push("The survey has no azimuth column (AZI), so the hole is taken to keep one bearing.")
+  }
+
   if well.gaps > 0 {
     gaps = well.gaps.with_noun("gap", "gaps")
     limit = short(well.max_gap)

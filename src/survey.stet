@@ -10,7 +10,11 @@ data Station { measured: Depth, direction: Direction, vertical: F64 }
 
 // The first station is at depth zero, and each of the others is further along than the one before.
 // `start` is the measured depth of the first one that was surveyed.
-pub type Survey { stations: List<Station>, pub readonly start: Depth }
+pub type Survey {
+  stations: List<Station>,
+  pub readonly start: Depth,
+  pub readonly assumes_bearing: Bool,  // the hole slants, but there's no azimuth to say which way
+}
 
 const straight_down = Direction { inclination: 0.0, azimuth: 0.0 }
 
@@ -87,7 +91,8 @@ pub fn read(text: Str) -> Survey {
   }
 
   if stations.is_empty() { fail Invalid { message: "the survey has no stations" } }
-  Survey { stations, start }
+  is_slanted = stations.any(station => station.direction.inclination > 0.0)
+  Survey { stations, start, assumes_bearing: is_slanted and azimuth_column is none }
 }
 
 // The measured depth of the last station.
