@@ -521,3 +521,11 @@ test "whatever the azimuths are called, they're used, or don't matter, or there'
     }
   })
 }
+
+test "a spreadsheet's rows of only commas are skipped" with scenarios {
+  with_tool(() => {
+    log = "MD,GR\n100,30\n101,30\n,\n102,30\n,\n"
+    expect pick_sand(log, "MD,INC,AZI_GRID\n0,60,10\n200,60,80\n,,\n")
+      == CommandResult { stdout: one_meter, stderr: azimuth_note }
+  })
+}
