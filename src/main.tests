@@ -529,3 +529,31 @@ test "a spreadsheet's rows of only commas are skipped" with scenarios {
       == CommandResult { stdout: one_meter, stderr: azimuth_note }
   })
 }
+
+test "a blank row changes nothing, anywhere in the readings or the survey" with scenarios {
+  with_tool(() => {
+    file = each("log", "survey")
+    plain = read_file(file) else panic("it's one of the inputs")
+    for blank in [",,", ",", ",,,,", " ,\t, ", `"",""," "`, " ", ",,\r"] {
+      for at in 0..=plain.lines().size {
+        var lines = plain.lines()
+        lines.insert(at, blank)
+        write_file(file, lines.join("\n") + "\n")
+        expect run_command(inputs) == CommandResult { stdout: table }
+      }
+    }
+  })
+}
+
+test "a row with a value but no depth is refused, even if that value isn't wanted" with scenarios {
+  with_tool(() => {
+    (file, header) = each(("log", "MD,GR,RT,Note"), ("survey", "MD,INC,AZI,Note"))
+    for row in [",1,,", ",,1,", " ,,,sand"] {
+      write_file(file, "{header}\n1,1,1,\n{row}\n2,1,1,")
+      expect run_command(inputs) == CommandResult {
+        exit_code: 1,
+        stderr: "welllog: {file}: line 3: the depth is \"\", which isn't a number\n",
+      }
+    }
+  })
+}
