@@ -19,6 +19,8 @@ can't be read, and 3 if the output can't be written.
 degrees. Without `AZI`, the hole keeps one bearing, and a note says so unless every inclination is
 zero. Depths are converted by minimum curvature.
 
+In either CSV, a row whose cells are all blank is skipped. One with values but no depth is refused.
+
 **The config** is JSON, such as [example/team.json](example/team.json). Curves are named in any case.
 
 | Setting | Default | Meaning |

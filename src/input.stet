@@ -49,8 +49,13 @@ pub fn read_depth(cell: Str, line: Int) -> Depth {
     else fail at_line(line, "the depth must be within {max_depth.with_commas()} of the surface")
 }
 
+// Moves to the next row that has something in it. Spreadsheets leave rows of only commas.
 fn advance(edit reader: csv.Reader) -> Bool {
-  reader.next() catch e { fail at_line(e.line, "{e.kind.message()}") }
+  loop {
+    has_row = reader.next() catch e { fail at_line(e.line, "{e.kind.message()}") }
+    if not has_row { return false }
+    if reader.row.any(cell => not cell.is_blank()) { return true }
+  }
 }
 
 // Returns the header, and a reader for the rows. csv.named_reader would refuse a repeated name even
