@@ -557,3 +557,33 @@ test "a row with a value but no depth is refused, even if that value isn't wante
     }
   })
 }
+
+const two_depths = """
+  ~V
+  VERS. 2.0 :
+  WRAP. NO :
+  ~W
+  NULL. -999.25 :
+  ~C
+  DEPT.M :
+  MD.M :
+  GR.API :
+  ~A
+  100 100.3 30
+  101 101.3 30
+  102 102.3 90
+
+  """
+
+const first_meter = """
+  Layer  Top MD  Base MD  Top TVD  Base TVD  Thickness (m)
+      1  100.00   101.00   100.00    101.00           1.00
+  Total                                               1.00
+
+  """
+
+test "a LAS file with both DEPT and MD is read by the first" with scenarios {
+  with_tool(() => {
+    expect pick_sand(two_depths, vertical) == CommandResult { stdout: first_meter }
+  })
+}
