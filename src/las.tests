@@ -94,3 +94,28 @@ test "any readings come back as they were written, in each format and direction"
   expect read_both(header.replace("NO  :", "YES :") + written.replace(",", "\n")).rows == rows
   expect readings.read_csv("MD,GR,RT\n{written}", ["RT", "GR"], [-999.25]).rows == rows
 }
+
+fn depth_of_first_row(text: Str) -> Depth {
+  found = if is_las(text) { read(text, ["GR"], []) } else { readings.read_csv(text, ["GR"], []) }
+  found.rows[0].measured
+}
+
+// Each column's value is its own position, from 1.
+test "the depth is the only column with such a name, or else a LAS file's first curve" {
+  choices = ["DEPT", "md", "Depth", "TVD"]
+  names = [choices[each(0..4)], choices[each(0..4)], "GR", choices[each(0..4)]]
+  candidates = [0, 1, 3].filter(at => names[at] != "TVD")
+  las_text = "~C\n{names.map(name => "{name}. :\n").join("")}~A\n1 2 3 4"
+  csv_text = "{names.join(",")}\n1,2,3,4"
+  for (text, may_have_two) in [(las_text, names[0] != "TVD"), (csv_text, false)] {
+    if candidates.size == 1 or may_have_two {
+      expect depth_of_first_row(text) == Distance(candidates[0] + 1)
+    } else {
+      expect depth_of_first_row(text) fails Invalid { .. }
+    }
+  }
+}
+
+test "the unit of a second depth curve isn't taken for the depth's" {
+  expect read("~C\nDEPT.M :\nMD.FT :\nGR. :\n~A\n1 3.3 30", ["GR"], []).depth_units == ["M"]
+}
