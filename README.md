@@ -13,7 +13,9 @@ can't be read, and 3 if the output can't be written.
 
 ## Inputs
 **Readings** are LAS 1.2 or 2.0, or CSV with a header. Distance along the hole is the column `MD`,
-`DEPT` or `DEPTH`, and may run up or down. A blank, `NaN` or a null value is a missing measurement.
+`DEPT` or `DEPTH`, and may run up or down. A LAS file's first curve is its depth if it has one of
+those names. Otherwise, only one column may have one. A blank, `NaN` or a null value is a missing
+measurement.
 
 **The survey** is CSV with the columns `MD`, `INC` and `AZI`, in the readings' depth unit and in
 degrees. Without `AZI`, the hole keeps one bearing, and a note says so unless every inclination is

@@ -66,6 +66,12 @@ fn Header.add_line(edit self, section: u8, text: Str, line: Int) {
   }
 }
 
+// The standard puts the depth first, so a later curve with such a name is just another curve.
+fn Header.depth_column(self) -> Size {
+  input.find_column(@curves.first_items(1), input.depth_names)
+    else input.require_column(@curves, input.depth_names)
+}
+
 // Returns the header, and the index of the line after ~A.
 fn read_header(lines: [Str]) -> (Header, Size) {
   var header = Header {}, section: u8 = 0
@@ -91,7 +97,8 @@ pub fn read(text: Str, curves: [Text], null_values: [F64]) -> Readings {
   var nulls = copy null_values
   if header.null_value is some(value) { nulls.push(value) }
 
-  var collector = Collector(header.curves, curves, nulls), cells = List<Text>()
+  var collector = Collector(header.curves, header.depth_column(), curves, nulls)
+  var cells = List<Text>()
   width = header.curves.size
   for index in start..lines.size {
     if is_skipped(lines[index]) { continue }

@@ -55,9 +55,14 @@ pub type Collector {
   claim has_no_null(@rows, @null_values)
   claim runs_down(@rows) or runs_up(@rows)
 
-pub fn Collector.new(header: [Text], curves: [Text], null_values: [F64]) -> Collector {
+pub fn Collector.new(
+  header: [Text],
+  depth_column: Size,
+  curves: [Text],
+  null_values: [F64],
+) -> Collector {
   Collector {
-    depth_column: input.require_column(header, input.depth_names),
+    depth_column,
     columns: curves.map(curve => input.require_column(header, [curve])),
     curves,
     null_values,
@@ -118,7 +123,8 @@ pub fn read_csv(text: Str, curves: [Text], null_values: [F64]) -> Readings {
   }
 
   var (header, reader) = input.open_csv(text)
-  var collector = Collector(header, curves, null_values)
+  depth_column = input.require_column(header, input.depth_names)
+  var collector = Collector(header, depth_column, curves, null_values)
   while input.next_row(edit reader, header) { collector.add_row(reader.row, reader.line) }
   Readings { rows: collector.finish(), units: curves.map(_ => Text("")) }
 }
