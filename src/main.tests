@@ -587,3 +587,10 @@ test "a LAS file with both DEPT and MD is read by the first" with scenarios {
     expect pick_sand(two_depths, vertical) == CommandResult { stdout: first_meter }
   })
 }
+
+test "a LAS file is read if its NULL is NaN" with scenarios {
+  with_tool(() => {
+    expect pick_sand(two_depths.replace("-999.25", "NaN"), vertical)
+      == CommandResult { stdout: first_meter }
+  })
+}
