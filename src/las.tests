@@ -119,3 +119,19 @@ test "the depth is the only column with such a name, or else a LAS file's first 
 test "the unit of a second depth curve isn't taken for the depth's" {
   expect read("~C\nDEPT.M :\nMD.FT :\nGR. :\n~A\n1 3.3 30", ["GR"], []).depth_units == ["M"]
 }
+
+test "a NULL that's any way of writing a missing value adds no null, and takes none away" {
+  missing = each("", "\t", "NaN", "nan", "NAN")
+  expect readings.read_csv("MD,GR\n1,{missing}", ["GR"], []).rows[0].values == [none]
+
+  line = "NULL. {missing} : Null value"
+  rows = read_both(sample.replace("NULL.   -1.5  : Null value", line).replace("45.5", "0")).rows
+  expect rows.map(row => row.values) == [[-1.5, 0.0], [20.0, none]]
+  expect read_both(sample.replace(" WELL.", "{line}\n WELL.")).rows == expected_rows
+}
+
+// If one of these were taken for a blank, the file's nulls would pass as measurements.
+test "a NULL that can't be read is refused" {
+  line = each("NULL. none :", "NULL. -1,5 :", "NULL.-1.5 :", "NULL.9999:")
+  expect refusal(sample.replace("NULL.   -1.5  :", line)).starts_with("line 7: NULL is ")
+}
