@@ -44,6 +44,7 @@
   names but the file lacks or has twice. Columns that the config doesn't name aren't read.
 - A depth that equals a null value is real if it isn't negative and is in step with the others.
   Otherwise it's missing, and the file is refused.
+- A LAS `NULL` whose number touches the dot, as in `NULL.9999 :`, is refused, and not taken for blank.
 - A line of an input that isn't UTF-8 is read as Latin-1.
 - A LAS file's depth unit may be on its depth curve, `STRT`, `STOP` or `STEP`, and each that's given
   must be the team's.

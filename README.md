@@ -31,7 +31,7 @@ In either CSV, a row whose cells are all blank is skipped. One with values but n
 | `min_thickness` | 0 | Layers that are thinner than this, vertically, are excluded. |
 | `depth_unit` | `"m"` | Or `"ft"`. A LAS file in another unit is refused. |
 | `max_gap` | 1.5 × the median step | No curve or layer crosses a longer step between readings. |
-| `null_values` | `[-999.25, -999, -9999]` | These mean "missing", as does a LAS file's own `NULL`. |
+| `null_values` | `[-999.25, -999, -9999]` | These mean "missing", as does a LAS file's own `NULL`, unless that's blank or `NaN`. |
 | `depth_scale` | 200 | The chart is drawn at 1 to this. |
 | `tracks` | needed for a chart | Each has `curves`, a `scale` of `"linear"` (the default) or `"log"`, and optional `shading`. |
 

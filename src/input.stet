@@ -39,6 +39,8 @@ pub fn require_column(header: [Text], names: [Text]) -> Size {
   }
 }
 
+pub fn is_missing(cell: Str) -> Bool { cell.is_blank() or cell.trim().equals_no_case_ascii("nan") }
+
 pub fn read_number(cell: Str, what: Str, line: Int) -> F64 {
   cell.trim().to_float()
     else fail at_line(line, "{what} is \"{cell.trim()}\", which isn't a number")

@@ -57,6 +57,8 @@ fn Header.add_line(edit self, section: u8, text: Str, line: Int) {
   } else if name == "WRAP" {
     @is_wrapped = field.value.equals_no_case_ascii("YES")
   } else if name == "NULL" {
+    // In `NULL.9999 :`, the value has run into the unit's place, and only seems to be blank.
+    if input.is_missing(field.value) and field.unit.to_float() is none { return }
     @null_value = input.read_number(field.value, "NULL", line)
   } else if name is "STRT" | "STOP" | "STEP" {
     @depth_units.push(field.unit)

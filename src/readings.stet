@@ -71,7 +71,7 @@ pub fn Collector.new(
 }
 
 fn Collector.read_value(self, cell: Str, curve: Str, line: Int) -> F64? {
-  if cell.is_blank() or cell.trim().equals_no_case_ascii("nan") { return none }
+  if input.is_missing(cell) { return none }
   value = input.read_number(cell, curve, line)
   if @null_values.has(value) { none } else { value }
 }
