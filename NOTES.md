@@ -1,21 +1,7 @@
 # Notes
 
 ## Open questions about the spec
-- **Where does a layer end?** Here it runs from its first passing reading to its last, since nothing
-  is known to pass beyond them. Packages that give each reading half a step on either side report
-  one step more for each layer.
-- **Is "thickness" vertical?** Here it is. The inputs don't give the dip of the beds, so it isn't
-  the thickness across them.
-- **Does the minimum go by the printed thickness?** Here it does, so a layer of 0.4902 can meet 0.50.
-  Going by the true one would exclude some layers that would print as 0.50.
-- **Should a cutoff's curve be checked for sense?** Here it isn't. A porosity of 2 % passes a `min`
-  of 0.1, even if the config's `unit` says v/v, which only labels the track.
-- **Should `max_gap` be required?** Its default goes by the file's own steps, so three readings that
-  are 500 m apart make one layer. Where a file mixes sampling rates, the coarser part can be all
-  gaps, with a note.
-- **Should a last row with no line ending get a note?** Here it doesn't, since whole files often end
-  that way. So a CSV that was cut short isn't noticed, nor is a LAS file cut inside its very last
-  value, and 140 may be read as 14.
+None.
 
 ## Rules that must always hold
 1. A layer is flagged only where every measurement with a cutoff is present and passes, at every

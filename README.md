@@ -61,6 +61,19 @@ if it's strictly between the shallowest and the deepest of those before it, and 
   top and base, so Top MD may be the larger.
 - A curve or shading joins only readings that are neighbors both along the hole and in depth.
 
+## Limits
+- A layer ends at its outermost passing readings, so it's about one step thinner than in packages
+  that give each reading half a step on either side.
+- Thickness is vertical, and not across the beds. The minimum goes by the printed thickness, so a
+  layer of 0.4902 can meet a minimum of 0.50.
+- A cutoff is in the file's own units, which aren't checked, so a porosity of 2 % passes a `min` of
+  0.1. A curve's `unit` only labels its track. Give both `min` and `max` to guard against a wrong
+  unit or null.
+- Set `max_gap` for a file with mixed or very sparse sampling. By default, the coarser part of a
+  mixed file can be all gaps, and three readings that are 500 m apart make one layer.
+- A CSV that was cut short isn't noticed, nor is a LAS file that was cut inside its last value, so
+  140 may be read as 14.
+
 ## What's proved and what's tested
 The proofs are about runs that finish. They don't rule out a crash, which is only tested for, with
 damaged inputs.
