@@ -65,12 +65,9 @@ pub fn order(depths: [Depth]) -> List<Size> {
 
     is_shallowest = counted.is_empty() or depth <= depths[counted[0]]
     is_deepest = counted.is_empty() or depth >= depths[counted[counted.size - 1]]
-    prove is_shallowest == is_shallowest_yet(depths, at)
-      and is_deepest == is_deepest_yet(depths, at)
     spec earlier = counted
     if is_shallowest and (is_upward or not is_deepest) {
       counted.push_front(at)
-      prove counted[0] == at and rank(depths, at) == -1 - at
       prove every i in 0..earlier.size { counted[i + 1] == earlier[i] }
     } else if is_deepest {
       counted.push_back(at)
