@@ -15,3 +15,18 @@ awk 'BEGIN { print "MD,INC,AZI"; for (i = 0; i <= 10000; i++) print i * 10 ",60,
 "$PROGRAM" log.csv -s survey.csv -c "$(dirname "$0")/../example/team.json" -o chart.svg
 grep -q '>Total 25000.00 m in 10,000 qualifying layers<' chart.svg
 test "$(tail -n 1 chart.svg)" = '</svg>'
+
+# The same length of unbroken sand, in a hole that rises and falls ever further. Each swing passes
+# over all of the depths before it, so most readings are left out, but it's all one layer.
+awk 'BEGIN {
+  print "MD,GR,RT,RXO,CALI,RHOB,NPHI"
+  for (i = 1; i <= 1000000; i++) printf "%.1f,30,1990,9,8.5,2.2,0.1\n", i / 10
+}' > log.csv
+awk 'BEGIN {
+  print "MD,INC,AZI"
+  for (i = 0; i <= 10000; i++) print i * 10 "," 90 + (i % 2 ? (i % 4 - 2) * i / 200 : 0) ",45"
+}' > survey.csv
+
+"$PROGRAM" log.csv -s survey.csv -c "$(dirname "$0")/../example/team.json" -o chart.svg 2> err
+grep -q 'climbs' err
+grep -q ' m in 1 qualifying layer<' chart.svg
