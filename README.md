@@ -81,7 +81,7 @@ damaged inputs.
 | | Proved | Only tested |
 |-|-|-|
 | **Readings** | Those that are accepted run strictly down the hole, and none of `null_values` is taken for a measurement. | Reading the files and the config, finding each curve's column, the default nulls, and a LAS file's own `NULL` and depth unit. |
-| **Depths** | Each reading keeps its own values, at the vertical depth that the survey's conversion gives it. It's left out, and tallied, just if it's strictly between two earlier ones. Neighbors in depth are joined just if they're neighbors along the hole too, and their step is within `max_gap`. | The conversion itself, against a walk along the hole. The default `max_gap`, and the notes. |
+| **Depths** | Each reading keeps its own values, at the vertical depth that the survey's conversion gives it. It's left out, and tallied, just if it's strictly between two earlier ones. Neighbors in depth are joined just if they're neighbors along the hole too, and their step is within `max_gap`. | The conversion itself, against a walk along the hole. The order of readings at one depth, the default `max_gap`, and the notes. |
 | **Layers** | Every reading along a layer's part of the hole, left out or not, has each measurement with a cutoff, within its limits. A layer never crosses a gap, and its printed thickness is never below the minimum. (Rounding can add almost 0.01 to the true one.) An unbroken run of such readings that's thick enough is inside one layer, if each is the deepest so far or each is the shallowest. So is any thick enough run of neighbors in depth with good, unbroken hole between each and the next. No layers overlap, and the total is exactly the sum of their thicknesses. | Printing them in the table, and drawing their flags and labels. |
 | **The depth axis** | It covers the depths that it's given, and is true to its scale to a hundredth of a pixel. | The lengths of a meter and a foot, the grid, and the TVD and MD labels. |
 | **Curves** | A curve has a point just for each value that's present and can be placed, at that reading's depth. Each piece is inside its track, and on the line between two joined readings, to a hundredth of a pixel. No piece of that line is left out, and only one that's on scale gets the on-scale class. | Placing a value on its scale, dots and arrows, headers and cutoff marks, writing the pieces into the SVG, and how the style sheet draws each class. |
