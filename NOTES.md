@@ -1,7 +1,8 @@
 # Notes
 
 ## Open questions about the spec
-None.
+- May a tops file call its depth `DEPT` or `DEPTH`, as a survey may? Today it can't, since that
+  doesn't say whether it's along the hole or vertical. Only `MD` and `TVD` are read.
 
 ## Rules that must always hold
 1. A layer is flagged only where every measurement with a cutoff is present and passes, at every
@@ -15,6 +16,9 @@ None.
    No curve or shading is drawn across readings that were left out.
 6. A curve that's off scale is never drawn in the stroke of one that's on scale.
 7. Shading appears only where the chosen curves have crossed.
+8. The zones' printed Net adds up exactly to the layers' printed total, wherever the tops fall.
+9. In every row of the summary, Net is at most Logged, and Logged is at most Gross.
+10. A mean uses only measurements that are present, on steps of that zone's net rock.
 
 ## Other rules
 - Depths are read to four decimal places, and must be within 100,000 of the surface.
@@ -46,3 +50,12 @@ None.
 - A chart that would be over 10,000,000 pixels tall is refused, and so is a `depth_scale` at which
   no well could be seen.
 - The output never replaces one of the inputs.
+- A top's name loses the spaces around it, and its case is ignored in any alphabet.
+- With `--table`, the tops are still checked, and one past the survey's end still gets that note.
+- A mean that's halfway between two printed values is rounded away from zero.
+- A skipped step with no thickness, by rounded depths, gets no note.
+- The summary's CSV has names just as they were given, even one that a spreadsheet would take for a
+  formula.
+- A zone with no thickness is named on the chart if its top is on it. A zone that gives way to the
+  next at the very top of the axis isn't.
+- Names of thin zones move apart so as not to overlap, and each has a line to its zone.
