@@ -8,6 +8,7 @@ import ./input
 import ./report
 import ./study { Study }
 import ./survey
+import ./tops { Top }
 
 // Charts a well's measurements against vertical depth as SVG, and flags the layers that meet the
 // cutoffs.
@@ -15,6 +16,7 @@ data Options {
   readings: cli.File,  // the measurements, as LAS or CSV
   survey: cli.File,    // CSV with the columns MD, INC and AZI
   config: cli.File,    // JSON with the cutoffs and tracks
+  tops: cli.File?,     // CSV with each formation's NAME, and its MD or TVD
   out: cli.File?,      // save to this file instead of printing
   title: Text?,        // the chart's title, instead of the well's or the file's name
   table: Bool,         // write the table of layers as text, instead of the chart
@@ -49,8 +51,9 @@ fn load<T: Owned>(file: cli.File, parse: fn(Str) -> T fails input.Invalid) -> T 
 
 fn save(options: Options, text: Str) {
   if options.out is some(out) {
-    for source in [options.readings, options.survey, options.config] {
-      if io.is_same_file(source.path(), out.path()) {
+    sources: List<cli.File?> = [options.readings, options.survey, options.config, options.tops]
+    for source in sources {
+      if source is some(file) and io.is_same_file(file.path(), out.path()) {
         fail Failure { exit_code: bad_usage, message: "--out is one of the inputs" }
       }
     }
@@ -65,9 +68,15 @@ fn run(options: Options) {
   settings = load(options.config, text => config.read(text))
   path = load(options.survey, text => survey.read(text))
   found = load(options.readings, text => study.read_readings(text, settings))
+  formations: List<Top> = if options.tops is some(file) {
+    load(file, text => tops.read(text, path))
+  } else {
+    []
+  }
+
   title = options.title
     else if found.well_name.is_empty() { file_name(options.readings) } else { found.well_name }
-  result = Study(title, found, path, settings)
+  result = Study(title, found, path, settings, formations)
   output = if options.table {
     report.as_text(result)
   } else {

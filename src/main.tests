@@ -594,3 +594,69 @@ test "a LAS file is read if its NULL is NaN" with scenarios {
       == CommandResult { stdout: first_meter }
   })
 }
+
+const two_sands = """
+  MD,GR,PHI
+  100,30,0.10
+  101,30,0.20
+  102,90,0.05
+  103,30,0.20
+  104,30,0.24
+  105,30,0.30
+  106,30,0.10
+  107,90,0.05
+  108,30,0.3
+  108.5,30,0.3
+  109,90,0.05
+  110,90,0.05
+  """
+
+const two_tops = "NAME,MD\nTarbert,102\nNess,105.75\n"
+
+// The team wants a GR of 60 or less, and has these other `settings`.
+fn run_with_tops(
+  flags: Str,
+  log: Str = two_sands,
+  stations: Str = "MD,INC,AZI\n0,0,0\n500,0,0\n",
+  settings: Str = `"min_thickness": 1`,
+  tops_csv: Str = two_tops,
+) -> CommandResult {
+  write_file("log.csv", log)
+  write_file("survey", stations)
+  write_file("team", `{"cutoffs": [{"curve": "GR", "max": 60}], ` + settings + "}")
+  write_file("tops", tops_csv)
+  run_command("log.csv -s survey -c team --tops tops {flags}")
+}
+
+test "tops don't change the table of layers" with scenarios {
+  with_tool(() => {
+    expect run_with_tops("--table") == CommandResult {
+      stdout: """
+        Layer  Top MD  Base MD  Top TVD  Base TVD  Thickness (m)
+            1  100.00   101.00   100.00    101.00           1.00
+            2  103.00   106.00   103.00    106.00           3.00
+        Total                                               4.00
+
+        """,
+    }
+  })
+}
+
+test "a top past the survey's end gets that note once, if it's an MD" with scenarios {
+  with_tool(() => {
+    note =
+      "welllog: note: The survey ends at 500 m. Below that, the hole is taken to go straight on.\n"
+    expect run_with_tops("--table", tops_csv: "NAME,MD\nA,501\nB,502\nC,1").stderr == note
+    expect run_with_tops("--table", "MD,GR\n600,1", tops_csv: "NAME,MD\nA,501").stderr == note
+    expect run_with_tops("--table", tops_csv: "NAME,MD\nA,500").stderr == ""
+    expect run_with_tops("--table", tops_csv: "NAME,TVD\nA,501").stderr == ""
+  })
+}
+
+test "the output never replaces the tops" with scenarios {
+  with_tool(() => {
+    expect run_with_tops("--table -o ./tops")
+      == CommandResult { exit_code: 2, stderr: "welllog: --out is one of the inputs\n" }
+    expect read_file("tops") == two_tops
+  })
+}

@@ -9,6 +9,7 @@ import ./las
 import ./layers { Layer }
 import ./readings { Readings, Row, has_no_null, runs_down }
 import ./survey { Survey }
+import ./tops { Top }
 import ./well { Well }
 
 pub data Study {
@@ -17,6 +18,7 @@ pub data Study {
   units: List<Text>,  // for each of the config's curves
   well: Well,
   layers: List<Layer>,
+  tops: List<Top>,
   notes: List<Text>,  // what a reader should know before trusting the result
 }
 
@@ -60,7 +62,7 @@ fn notes_on_lost_readings(found: Readings, unit: Str) -> List<Text> {
   notes
 }
 
-fn notes_on(well: Well, survey: Survey, logged_end: Depth, unit: Str) -> List<Text> {
+fn notes_on(well: Well, survey: Survey, tops: [Top], logged_end: Depth, unit: Str) -> List<Text> {
   var notes = List<Text>()
   if survey.start > 0 {
     start = short(survey.start)
@@ -69,7 +71,7 @@ fn notes_on(well: Well, survey: Survey, logged_end: Depth, unit: Str) -> List<Te
     )
   }
 
-  if logged_end > survey.end() {
+  if logged_end > survey.end() or tops.any(top => top.measured is some(at) and at > survey.end()) {
     end = short(survey.end())
     notes.push("The survey ends at {end} {unit}. Below that, the hole is taken to go straight on.")
   }
@@ -183,7 +185,13 @@ spec fn is_flagged(logged: Well, picked: [Layer], first: Int, last: Int) -> Bool
   }
 }
 
-pub fn Study.new(title: Str, take found: Readings, survey: Survey, config: Config) -> Study {
+pub fn Study.new(
+  title: Str,
+  take found: Readings,
+  survey: Survey,
+  config: Config,
+  tops: [Top] = [],
+) -> Study {
   spec rows = (old found).rows
   spec depths = well.vertical_depths(rows, survey)
   spec samples = result.well.samples
@@ -259,7 +267,8 @@ pub fn Study.new(title: Str, take found: Readings, survey: Survey, config: Confi
     config,
     units: found.units,
     layers: picked,
-    notes: lost + notes_on(logged, survey, logged_end, config.depth_unit.name) + nulls,
+    tops,
+    notes: lost + notes_on(logged, survey, tops, logged_end, config.depth_unit.name) + nulls,
     well: logged,
   }
 }
