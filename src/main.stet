@@ -20,7 +20,10 @@ data Options {
   out: cli.File?,      // save to this file instead of printing
   title: Text?,        // the chart's title, instead of the well's or the file's name
   table: Bool,         // write the table of layers as text, instead of the chart
+  zones: Bool,         // write the summary of zones as CSV, instead of the chart
 }
+  where not zones or tops is not none, "--zones needs --tops",
+    not (zones and table), "--zones can't be used with --table"
 
 Options is cli.Cli {
   readings as "READINGS", survey as "-s --survey", config as "-c --config", out as "-o --out"
@@ -76,9 +79,11 @@ fn run(options: Options) {
 
   title = options.title
     else if found.well_name.is_empty() { file_name(options.readings) } else { found.well_name }
-  result = Study(title, found, path, settings, formations)
+  result = Study(title, found, path, settings, formations, wants_summary: not options.table)
   output = if options.table {
     report.as_text(result)
+  } else if options.zones {
+    report.summary_as_csv(result)
   } else {
     chart.draw(result) catch e { fail invalid(options.config, e) }
   }

@@ -660,3 +660,63 @@ test "the output never replaces the tops" with scenarios {
     expect read_file("tops") == two_tops
   })
 }
+
+test "tops may be above the readings, below them or at one depth" with scenarios {
+  with_tool(() => {
+    answer = run_with_tops(
+      "--zones",
+      log: "MD,GR\n100,30\n101,30\n102,90\n103,90\n",
+      stations: "MD,INC,AZI\n0,0,0\n150,0,0\n",
+      settings: `"depth_unit": "ft"`,
+      tops_csv: "NAME,MD\nChalk,50\nShale,90\nPinched,101.5\nLime,101.5\nBasement,200\n",
+    )
+    expect answer.exit_code == 0 and answer.stderr.contains("survey ends")
+    expect answer.stdout == """
+      Well,Zone,Top TVD,Base TVD,Gross (ft),Logged (ft),Net (ft),N/G
+      log.csv,Chalk,50.00,90.00,40.00,0.00,0.00,
+      log.csv,Shale,90.00,101.50,11.50,1.50,1.00,0.667
+      log.csv,Pinched,101.50,101.50,0.00,0.00,0.00,
+      log.csv,Lime,101.50,200.00,98.50,1.50,0.00,0.000
+      log.csv,Basement,200.00,200.00,0.00,0.00,0.00,
+      log.csv,Total,50.00,200.00,150.00,3.00,1.00,0.333
+
+      """
+  })
+}
+
+test "N/G rounds a half up, and a cell is quoted only if it has to be" with scenarios {
+  with_tool(() => {
+    answer = run_with_tops(
+      "--zones --title =7,b",
+      log: "MD,GR\n0,30\n1,30\n16,90",
+      settings: `"max_gap": 15`,
+      tops_csv: "NAME,TVD\n\"A \"\"1\"\"\",0\n-B; 'x',16\n\"C\nD\",16",
+    )
+    expect answer.stdout.lines()[1..] == [
+      `"=7,b","A ""1""",0.00,16.00,16.00,16.00,1.00,0.063`,
+      `"=7,b",-B; 'x',16.00,16.00,0.00,0.00,0.00,`,
+      `"=7,b","C`,
+      `D",16.00,16.00,0.00,0.00,0.00,`,
+      `"=7,b",Total,0.00,16.00,16.00,16.00,1.00,0.063`,
+    ]
+  })
+}
+
+test "--zones needs --tops, and doesn't go with --table" with scenarios {
+  with_tool(() => {
+    alone = run_command("{chart_inputs} --zones")
+    expect alone.exit_code == 2 and alone.stderr.contains("--zones needs --tops")
+    both = run_with_tops("--zones --table")
+    expect both.exit_code == 2 and both.stderr.contains("--zones can't be used with --table")
+  })
+}
+
+test "a mistake in the tops is refused with its line" with scenarios {
+  with_tool(() => {
+    tops_csv = "NAME,MD\nNess,102\nEtive,104\nNESS,106\n"
+    expect run_with_tops(each("--zones", "--table"), tops_csv: tops_csv) == CommandResult {
+      exit_code: 1,
+      stderr: "welllog: tops: line 4: the name \"NESS\" is repeated\n",
+    }
+  })
+}

@@ -1,6 +1,9 @@
-// The table of layers.
+// The table of layers, and the summary of zones.
+import csv
+import ./config { Config }
 import ./layers
 import ./study { Study }
+import ./summary { Figures, Summary }
 
 // The cells of the heading, a row for each layer, and the total.
 pub fn rows(study: Study) -> List<List<Text>> {
@@ -37,4 +40,42 @@ pub fn as_text(study: Study) -> Text {
   }
 
   text
+}
+
+// The cells of the heading, a row for each zone, and the total.
+pub fn summary_rows(summary: Summary, config: Config) -> List<List<Text>> {
+  unit = config.depth_unit.name
+  heading: List<Text> = [
+    "Zone",
+    "Top TVD",
+    "Base TVD",
+    "Gross ({unit})",
+    "Logged ({unit})",
+    "Net ({unit})",
+    "N/G",
+  ]
+  [heading] + summary.zones.map(figures => summary_row(figures)) + [summary_row(summary.total)]
+}
+
+fn summary_row(figures: Figures) -> List<Text> {
+  zone = figures.zone
+  [
+    zone.name,
+    zone.top.text(),
+    zone.base.text(),
+    zone.gross().text(),
+    figures.logged.text(),
+    figures.net.text(),
+    figures.net_to_gross()?.text() else "",
+  ]
+}
+
+pub fn summary_as_csv(study: Study) -> Text {
+  summary = study.summary else panic("--zones needs tops")
+  var writer = csv.Writer.for_programs(',', line_ending: :lf)
+  for index, row in summary_rows(summary, study.config) {
+    writer.write_row([if index == 0 { Text("Well") } else { study.title }] + row)
+  }
+
+  writer.take_text()
 }

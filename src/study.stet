@@ -8,6 +8,7 @@ import ./input { Invalid }
 import ./las
 import ./layers { Layer }
 import ./readings { Readings, Row, has_no_null, runs_down }
+import ./summary { Summary }
 import ./survey { Survey }
 import ./tops { Top }
 import ./well { Well }
@@ -19,6 +20,7 @@ pub data Study {
   well: Well,
   layers: List<Layer>,
   tops: List<Top>,
+  summary: Summary?,  // if there are tops, and it's to be shown
   notes: List<Text>,  // what a reader should know before trusting the result
 }
 
@@ -191,6 +193,7 @@ pub fn Study.new(
   survey: Survey,
   config: Config,
   tops: [Top] = [],
+  wants_summary: Bool = true,
 ) -> Study {
   spec rows = (old found).rows
   spec depths = well.vertical_depths(rows, survey)
@@ -261,6 +264,12 @@ pub fn Study.new(
     pass_is_picked(logged, depths, config, cutoffs, picked, first, last)
   }
 
+  summary: Summary? = if wants_summary and not tops.is_empty() {
+    Summary(logged, picked, tops, config)
+  } else {
+    none
+  }
+
   nulls = notes_on_unlisted_nulls(logged, picked, config)
   Study {
     title,
@@ -268,6 +277,7 @@ pub fn Study.new(
     units: found.units,
     layers: picked,
     tops,
+    summary,
     notes: lost + notes_on(logged, survey, tops, logged_end, config.depth_unit.name) + nulls,
     well: logged,
   }

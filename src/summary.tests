@@ -1,0 +1,134 @@
+// Generated holes that rise and fall, with tops anywhere. Their printed summaries are compared with
+// a slow model, which judges each hundredth of depth by itself.
+import ./config
+import ./depth { Distance }
+import ./report
+import ./study { Study }
+import ./survey
+import ./tops
+
+// The hole is level at each reading, and has this inclination halfway from the one before.
+table Way | inclination: Int {
+  steep   | 10
+  down    | 60
+  level   | 90
+  up      | 135
+}
+
+// Lengths are in thousandths, so that a step may round to no thickness.
+table Step | length: Int {
+  tiny     | 4
+  short    | 40
+  medium   | 90
+  longest  | 150
+  gap      | 152
+}
+
+table Rock | gamma: Text | is_good: Bool {
+  sand     | "30"        | true
+  clean    | "10"        | true
+  marginal | "60"        | true
+  shale    | "90"        | false
+  missing  | ""          | false
+}
+
+data Reading { way: Way, step: Step, rock: Rock }
+type Readings = List<Reading> where 1 <= it.size <= 12
+type Minimum = Length where 0 <= it <= 0.15
+
+// The hole starts at 0.2, so that it can rise.
+type TopDepth = Length where 0 <= it <= 0.8
+type TopDepths = List<TopDepth> where 1 <= it.size <= 5
+
+data Hole { readings: Readings, tops: TopDepths, minimum: Minimum }
+
+fn Hole.study(self) -> Study {
+  var stations = "MD,INC\n0,0\n0.314,90", log = "MD,GR", end = 314
+  for reading in @readings {
+    end += reading.step.length
+    (halfway, along) = (F64(end - reading.step.length / 2) / 1000.0, F64(end) / 1000.0)
+    stations.add("\n{halfway},{reading.way.inclination}\n{along},90")
+    log.add("\n{along},{reading.rock.gamma}")
+  }
+
+  settings = config.read("""
+    \{"cutoffs": [\{"curve": "GR", "max": 60}], "max_gap": 0.15, "min_thickness": {@minimum}}
+    """)
+  path = survey.read(stations)
+  lines = List.filled_by(@tops.size, at => "T{at},{@tops[at]}")
+  formations = tops.read("NAME,TVD\n{lines.join("\n")}", path)
+  Study("Test", study.read_readings(log, settings), path, settings, formations)
+}
+
+// The summary's cells, without its heading or the well's name.
+fn printed(result: Study) -> List<List<Text>> {
+  report.summary_as_csv(result)
+    .lines()[1..]
+    .map(line => line.split(',').map(cell => Text(cell))[1..])
+}
+
+fn length(cell: Str) -> Length { Length.read(cell) else panic("{cell} isn't a length") }
+fn hundredths(depth: Distance) -> Int { (depth.units + 50).floor_div(100) }
+
+// Each zone's name, top and base, and then the total's.
+fn Hole.zones(self, well: Well) -> List<(Text, Int, Int)> {
+  depths = well.samples.map(sample => hundredths(sample.vertical)).sorted()
+  var found = List<(Text, Int, Int)>()
+  if @tops.all(top => depths[0] < top.units) { found.push(("(above)", depths[0], 0)) }
+  for mark in 0..=80 {
+    for at, top in @tops {
+      if top.units != mark { continue }
+      if not found.is_empty() { found[found.size - 1].2 = mark }
+      found.push(("T{at}", mark, max(mark, depths[depths.size - 1])))
+    }
+  }
+
+  found + [("Total", found[0].1, found[found.size - 1].2)]
+}
+
+// The counted readings on either side of the hundredth that starts at `mark`.
+fn ends(well: Well, mark: Int) -> (Int, Int)? {
+  above = try well.samples.last_where(sample => hundredths(sample.vertical) <= mark)
+  below = try well.samples.first_where(sample => hundredths(sample.vertical) > mark)
+  (above.row, below.row)
+}
+
+fn Hole.is_logged(self, well: Well, mark: Int) -> Bool {
+  (a, b) = ends(well, mark) else return false
+  part = @readings[min(a, b)..max(a, b) + 1]
+  part.all(reading => reading.rock != :missing) and part[1..].all(reading => reading.step != :gap)
+}
+
+fn is_net(result: Study, mark: Int) -> Bool {
+  result.layers.any(layer => layer.top.units <= mark < layer.base.units)
+}
+
+test "the zones and their thicknesses are the model's" (hole: Hole) {
+  result = hole.study()
+  expected = hole.zones(result.well).map(((name, top, base)) => {
+    marks = List.filled_by(base - top, at => top + at)
+    logged = marks.count(mark => hole.is_logged(result.well, mark))
+    net = marks.count(mark => is_net(result, mark))
+    ratio = if logged == 0 {
+      Text("")
+    } else {
+      Ratio.units((net * 2000 + logged) / (logged * 2)).text()
+    }
+
+    lengths: List<Int> = [top, base, marks.size, logged, net]
+    [name] + lengths.map(size => Length.units(size).text()) + [ratio]
+  })
+
+  expect printed(result) == expected
+}
+
+test "the printed Net adds up to the table's total, and is within Logged, which is within Gross" (
+  hole: Hole,
+) {
+  result = hole.study()
+  rows = printed(result)
+  total = report.as_text(result).words().last() else panic("there's no table")
+  expect rows[..rows.size - 1].sum(row => length(row[5])) == length(total)
+  expect rows[rows.size - 1][5] == total
+  expect rows.all(row => 0 <= length(row[5]) <= length(row[4]) <= length(row[3]))
+}

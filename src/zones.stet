@@ -1,0 +1,47 @@
+// Divides a well into zones at its tops, and finds how much of each is in layers.
+import ./layers { Layer, Length }
+import ./tops { Top, above_name }
+
+pub data Zone { name: Text, top: Length, base: Length }
+
+pub fn Zone.gross(self) -> Length { @base - @top }
+
+// `shallowest` and `deepest` are the readings' rounded depths.
+pub fn divide(tops: [Top], shallowest: Length, deepest: Length) -> List<Zone> {
+  require not tops.is_empty()
+
+  ordered = tops.sorted_by(top => top.vertical.units)
+  var zones = List.filled_by(ordered.size, at => Zone {
+    name: ordered[at].name,
+    top: ordered[at].vertical,
+    base: if at + 1 < ordered.size {
+      ordered[at + 1].vertical
+    } else {
+      max(deepest, ordered[at].vertical)
+    },
+  })
+
+  if shallowest < zones[0].top {
+    zones.insert(0, Zone { name: above_name, top: shallowest, base: zones[0].top })
+  }
+
+  zones
+}
+
+// The thickness of the layer's part in this zone.
+pub fn Zone.share(self, layer: Layer) -> Length {
+  max(min(layer.base, @base) - max(layer.top, @top), 0)
+}
+
+// The layers that reach into this zone. They're searched for, since there may be many of both.
+pub fn Zone.among(self, layers: [Layer]) -> [Layer] {
+  from layers
+
+  first = layers.partition_point(layer => layer.base <= @top)
+  end = layers.partition_point(layer => layer.top < @base)
+  layers[first..end]
+}
+
+pub fn Zone.thickness_of(self, layers: [Layer]) -> Length {
+  @among(layers).sum(layer => @share(layer))
+}
