@@ -67,6 +67,7 @@ pub data Config {
   max_gap: Gap?,
   depth_scale: Ratio = 200,
   tracks: List<Track> = [],
+  averages: List<Text> = [],
 
   // A null that was taken for a reading would pass any cutoff that only has a max.
   null_values: List<F64> = [-999.25, -999.0, -9999.0],
@@ -91,6 +92,7 @@ pub fn Config.curves(self) -> List<Text> {
     for curve in track.curves { names.push_unique(curve.curve.upper_ascii()) }
   }
 
+  for curve in @averages { names.push_unique(curve.upper_ascii()) }
   names
 }
 

@@ -618,7 +618,7 @@ fn run_with_tops(
   flags: Str,
   log: Str = two_sands,
   stations: Str = "MD,INC,AZI\n0,0,0\n500,0,0\n",
-  settings: Str = `"min_thickness": 1`,
+  settings: Str = `"min_thickness": 1, "averages": ["PHI"]`,
   tops_csv: Str = two_tops,
 ) -> CommandResult {
   write_file("log.csv", log)
@@ -647,7 +647,7 @@ test "a top past the survey's end gets that note once, if it's an MD" with scena
     note =
       "welllog: note: The survey ends at 500 m. Below that, the hole is taken to go straight on.\n"
     expect run_with_tops("--table", tops_csv: "NAME,MD\nA,501\nB,502\nC,1").stderr == note
-    expect run_with_tops("--table", "MD,GR\n600,1", tops_csv: "NAME,MD\nA,501").stderr == note
+    expect run_with_tops("--table", "MD,GR,PHI\n600,1,1", tops_csv: "NAME,MD\nA,501").stderr == note
     expect run_with_tops("--table", tops_csv: "NAME,MD\nA,500").stderr == ""
     expect run_with_tops("--table", tops_csv: "NAME,TVD\nA,501").stderr == ""
   })
@@ -718,5 +718,80 @@ test "a mistake in the tops is refused with its line" with scenarios {
       exit_code: 1,
       stderr: "welllog: tops: line 4: the name \"NESS\" is repeated\n",
     }
+  })
+}
+
+const phi_heading = "Well,Zone,Top TVD,Base TVD,Gross (m),Logged (m),Net (m),N/G,PHI"
+
+test "a top that cuts a layer and a step gives each zone its part" with scenarios {
+  with_tool(() => {
+    expect run_with_tops("--zones") == CommandResult {
+      stdout: """
+        {phi_heading}
+        log.csv,(above),100.00,102.00,2.00,2.00,1.00,0.500,0.1500
+        log.csv,Tarbert,102.00,105.75,3.75,3.75,2.75,0.733,0.2327
+        log.csv,Ness,105.75,110.00,4.25,4.25,0.25,0.059,0.2000
+        log.csv,Total,100.00,110.00,10.00,10.00,4.00,0.400,0.2100
+
+        """,
+    }
+  })
+}
+
+test "means are weighted by vertical thickness, and headed as they're spelled" with scenarios {
+  with_tool(() => {
+    answer = run_with_tops(
+      `--zones --title "Tern 7"`,
+      log: "MD,GR,PHI\n200,30,0.10\n202,30,0.10\n204,30,0.30\n210,30,0.30\n212,90,0.02\n214,30,0.2\n216,30,0.2\n",
+      stations: "MD,INC,AZI\n0,60,10\n215,60,10\n",
+      settings: `"max_gap": 6, "averages": ["phi", "GR"]`,
+      tops_csv: "Name,TVD,MD,Picker\n\"Etive, lower\",1,206.01,x\n,,,\nRannoch,2,213,x\nEtive,3,200,x\n",
+    )
+    expect answer.exit_code == 0 and answer.stdout == """
+      Well,Zone,Top TVD,Base TVD,Gross (m),Logged (m),Net (m),N/G,phi,GR
+      Tern 7,Etive,100.00,103.01,3.01,3.01,3.01,1.000,0.2003,30.0000
+      Tern 7,"Etive, lower",103.01,106.50,3.49,3.49,1.99,0.570,0.3000,30.0000
+      Tern 7,Rannoch,106.50,108.00,1.50,1.50,1.00,0.667,0.2000,30.0000
+      Tern 7,Total,100.00,108.00,8.00,8.00,6.00,0.750,0.2333,30.0000
+
+      """
+  })
+}
+
+test "zones go by vertical depth where the hole climbs" with scenarios {
+  with_tool(() => {
+    answer = run_with_tops(
+      "--zones",
+      log: "MD,GR,PHI\n1100,30,0.1\n1102,30,0.1\n1104,30,0.2\n1106,90,0\n1108,30,0.3\n1110,30,0.3\n1112,30,0.2\n1114,30,0.2\n",
+      stations: rising,
+      settings: `"min_thickness": 0.5, "averages": ["PHI"]`,
+      tops_csv: "NAME,MD\nLower,1102\nUpper,1112\n",
+    )
+    expect answer == CommandResult {
+      stdout: """
+        {phi_heading}
+        log.csv,(above),1034.35,1035.35,1.00,1.00,1.00,1.000,0.2000
+        log.csv,Upper,1035.35,1040.35,5.00,5.00,3.00,0.600,0.2333
+        log.csv,Lower,1040.35,1041.35,1.00,1.00,1.00,1.000,0.1000
+        log.csv,Total,1034.35,1041.35,7.00,7.00,5.00,0.714,0.2000
+
+        """,
+    }
+  })
+}
+
+test "an averaged curve must be in the readings" with scenarios {
+  with_tool(() => {
+    expect run_with_tops(each("--zones", "--table"), log: "MD,GR\n1,30") == CommandResult {
+      exit_code: 1,
+      stderr: "welllog: log.csv: no column is named PHI. The columns are: MD, GR\n",
+    }
+  })
+}
+
+test "a mean of huge values is still a number" with scenarios {
+  with_tool(() => {
+    answer = run_with_tops("--zones", log: "MD,GR,PHI\n1,30,1e308\n9,30,1e308")
+    expect answer.stdout.trim().cut_last(',').1?.to_float() == 1e308
   })
 }

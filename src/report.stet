@@ -54,12 +54,14 @@ pub fn summary_rows(summary: Summary, config: Config) -> List<List<Text>> {
     "Net ({unit})",
     "N/G",
   ]
-  [heading] + summary.zones.map(figures => summary_row(figures)) + [summary_row(summary.total)]
+  [heading + config.averages]
+    + summary.zones.map(figures => summary_row(figures))
+    + [summary_row(summary.total)]
 }
 
 fn summary_row(figures: Figures) -> List<Text> {
   zone = figures.zone
-  [
+  cells: List<Text> = [
     zone.name,
     zone.top.text(),
     zone.base.text(),
@@ -68,6 +70,8 @@ fn summary_row(figures: Figures) -> List<Text> {
     figures.net.text(),
     figures.net_to_gross()?.text() else "",
   ]
+
+  cells + figures.means.map(mean => mean.text())
 }
 
 pub fn summary_as_csv(study: Study) -> Text {

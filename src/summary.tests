@@ -32,7 +32,8 @@ table Rock | gamma: Text | is_good: Bool {
   missing  | ""          | false
 }
 
-data Reading { way: Way, step: Step, rock: Rock }
+type Porosity = Int where -5 <= it <= 400  // in thousandths
+data Reading { way: Way, step: Step, rock: Rock, porosity: Porosity? }
 type Readings = List<Reading> where 1 <= it.size <= 12
 type Minimum = Length where 0 <= it <= 0.15
 
@@ -43,16 +44,18 @@ type TopDepths = List<TopDepth> where 1 <= it.size <= 5
 data Hole { readings: Readings, tops: TopDepths, minimum: Minimum }
 
 fn Hole.study(self) -> Study {
-  var stations = "MD,INC\n0,0\n0.314,90", log = "MD,GR", end = 314
+  var stations = "MD,INC\n0,0\n0.314,90", log = "MD,GR,PHI", end = 314
   for reading in @readings {
     end += reading.step.length
     (halfway, along) = (F64(end - reading.step.length / 2) / 1000.0, F64(end) / 1000.0)
     stations.add("\n{halfway},{reading.way.inclination}\n{along},90")
-    log.add("\n{along},{reading.rock.gamma}")
+    porosity = reading.porosity.map(value => F64(value) / 1000.0) else -999.25
+    log.add("\n{along},{reading.rock.gamma},{porosity}")
   }
 
   settings = config.read("""
-    \{"cutoffs": [\{"curve": "GR", "max": 60}], "max_gap": 0.15, "min_thickness": {@minimum}}
+    \{"cutoffs": [\{"curve": "GR", "max": 60}], "max_gap": 0.15, "min_thickness": {@minimum},
+     "averages": ["phi"]}
     """)
   path = survey.read(stations)
   lines = List.filled_by(@tops.size, at => "T{at},{@tops[at]}")
@@ -119,7 +122,30 @@ test "the zones and their thicknesses are the model's" (hole: Hole) {
     [name] + lengths.map(size => Length.units(size).text()) + [ratio]
   })
 
-  expect printed(result) == expected
+  expect printed(result).map(row => copy row[..7]) == expected
+}
+
+// The sum of the porosities at both ends of its step, for each hundredth of net rock that has them.
+fn Hole.porosities(self, result: Study, top: Int, base: Int) -> List<Int> {
+  List
+    .filled_by(base - top, at => top + at)
+    .filter(mark => is_net(result, mark))
+    .filter_map(mark => {
+      (a, b) = ends(result.well, mark) else panic("net rock is between two readings")
+      (try @readings[a].porosity) + (try @readings[b].porosity)
+    })
+}
+
+type FourPlaces = Decimal(4)
+
+test "each mean is the model's, which is worked out exactly" (hole: Hole) {
+  result = hole.study()
+  expected = hole.zones(result.well).map(((_, top, base)) => {
+    sums = hole.porosities(result, top, base)
+    FourPlaces.from_ratio(sums.sum(), sums.size * 2000, :half_up)?.text() else ""
+  })
+
+  expect printed(result).map(row => row[7]) == expected
 }
 
 test "the printed Net adds up to the table's total, and is within Logged, which is within Gross" (

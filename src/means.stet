@@ -1,0 +1,55 @@
+// Averages a curve over a zone's net rock.
+import ./layers { Layer, Length, rounded }
+import ./well { Well }
+import ./zones { Zone }
+
+// Cuts the layers at each of their samples, and leaves out the steps that have no thickness.
+pub fn steps(well: Well, picked: [Layer]) -> List<Layer> {
+  var found = List<Layer>()
+  for layer in picked {
+    for first in layer.first..layer.last {
+      top = rounded(well.samples[first].vertical)
+      base = rounded(well.samples[first + 1].vertical)
+      if top < base { found.push(Layer { first, last: first + 1, top, base }) }
+    }
+  }
+
+  found
+}
+
+// The measurements at a step's two ends, and its thickness inside a zone.
+data Term { upper: F64, lower: F64, weight: Length }
+
+fn terms(well: Well, steps: [Layer], zone: Zone, column: Size) -> List<Term> {
+  var found = List<Term>()
+  for step in zone.among(steps) {
+    upper = well.rows[well.samples[step.first].row].values[column] else continue
+    lower = well.rows[well.samples[step.last].row].values[column] else continue
+    weight = zone.share(step)
+    if weight > 0 { found.push(Term { upper, lower, weight }) }
+  }
+
+  found
+}
+
+// `weight` is how much of the net rock went into the value, which is none if that's zero.
+pub data Mean { value: F64?, weight: Length }
+
+pub fn Mean.new(well: Well, steps: [Layer], zone: Zone, column: Size) -> Mean {
+  used = terms(well, steps, zone, column)
+  weight = used.sum(term => term.weight)
+  if used.is_empty() { return Mean { value: none, weight } }
+
+  // Dividing first keeps a sum of huge values from overflowing.
+  value = used.sum(term => (term.upper / 2.0 + term.lower / 2.0) * (F64(term.weight) / F64(weight)))
+  Mean { value, weight }
+}
+
+type Fine = Decimal(12)
+
+// Rounding to twelve places first keeps a float's own error from deciding which way a half goes.
+pub fn Mean.text(self) -> Text {
+  value = @value else return ""
+  short = Fine.from_float(value, :half_even)?.round(4, :half_up) else return value.to_fixed(4)
+  F64(short).to_fixed(4)
+}
