@@ -795,3 +795,80 @@ test "a mean of huge values is still a number" with scenarios {
     expect answer.stdout.trim().cut_last(',').1?.to_float() == 1e308
   })
 }
+
+fn skipped_note(curves: Str) -> Text {
+  "welllog: note: Some net rock is left out of the means of {curves}, where values are missing.\n"
+}
+
+test "missing data isn't logged, and a step with an end missing stays in Net" with scenarios {
+  with_tool(() => {
+    answer = run_with_tops(
+      "--zones",
+      log: "MD,GR,PHI\n100,30,0.2\n101,30,0.3\n102,30,\n103,30,0.1\n104,,0.1\n105,90,0.1\n106,90,0.1\n110,30,\n111,30,-999.25\n112,90,0.1\n",
+      settings: `"averages": ["PHI"]`,
+      tops_csv: "NAME,MD\nA,100\nB,108\n",
+    )
+    expect answer.exit_code == 0 and answer.stderr.ends_with(skipped_note("PHI"))
+    expect answer.stdout == """
+      {phi_heading}
+      log.csv,A,100.00,108.00,8.00,4.00,3.00,0.750,0.2500
+      log.csv,B,108.00,112.00,4.00,2.00,1.00,0.500,
+      log.csv,Total,100.00,112.00,12.00,6.00,4.00,0.667,0.2500
+
+      """
+  })
+}
+
+test "one note names all of the curves whose means skip net rock" with scenarios {
+  with_tool(() => {
+    log = "MD,GR,A,B,C\n1,30,,1,1\n2,30,1,1,1\n3,30,1,1,\n4,90,1,,1"
+    settings = `"averages": ["c", "B", "A", "GR", "A"]`
+    expect run_with_tops("--zones", log, settings: settings).stderr == skipped_note("c, A")
+  })
+}
+
+test "an averaged value that looks like a null gets a note, and stays in the mean" with scenarios {
+  with_tool(() => {
+    answer = run_with_tops(
+      "--zones",
+      log: "MD,GR,PHI\n100,30,0.2\n101,30,-1000\n102,30,0.2\n103,90,0.2\n",
+      settings: `"averages": ["PHI"]`,
+      tops_csv: "NAME,TVD\nA,100\n",
+    )
+    expect answer == CommandResult {
+      stdout: """
+        {phi_heading}
+        log.csv,A,100.00,103.00,3.00,3.00,2.00,0.667,-499.9000
+        log.csv,Total,100.00,103.00,3.00,3.00,2.00,0.667,-499.9000
+
+        """,
+      stderr: "welllog: note: PHI is -1000 in a layer, at MD 101 m. If that means missing, list it in null_values.\n",
+    }
+  })
+}
+
+test "an averaged curve gets its notes only where means are shown, and none on nulls if it has a min"
+    with scenarios {
+  with_tool(() => {
+    write_file("log", "MD,GR,RT,PHI\n1,-1001,-1002,-1003\n2,30,20,0.2\n3,30,20,")
+    write_file("tops", two_tops)
+    write_file(
+      "team",
+      team
+        .replace(`"min": 10`, `"min": -5000`)
+        .replace("0.5", `0.5, "averages": ["phi", "rt", "gr"]`),
+    )
+    (flags, is_shown) = each(
+      ("--tops tops --zones", true),
+      ("--tops tops", true),
+      ("--tops tops --table", false),
+      ("--table", false),
+      ("", false),
+    )
+    notes = run_command("{chart_inputs} {flags}").stderr
+    expect notes.lines().size == if is_shown { 3 } else { 1 }
+    expect notes.contains("GR is -1001")
+    expect notes.contains("PHI is -1003") == is_shown
+    expect notes.contains(skipped_note("phi")) == is_shown
+  })
+}

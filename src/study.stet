@@ -8,7 +8,7 @@ import ./input { Invalid }
 import ./las
 import ./layers { Layer }
 import ./readings { Readings, Row, has_no_null, runs_down }
-import ./summary { Summary }
+import ./summary { Figures, Summary }
 import ./survey { Survey }
 import ./tops { Top }
 import ./well { Well }
@@ -103,13 +103,19 @@ fn notes_on(well: Well, survey: Survey, tops: [Top], logged_end: Depth, unit: St
 // A value that's this low or lower may be a null that the config doesn't list.
 const suspect_value = -999.0
 
-// Only a `min` keeps such a value out of a layer.
-fn notes_on_unlisted_nulls(well: Well, picked: [Layer], config: Config) -> List<Text> {
+// Only a `min` keeps such a value out of a layer. `averaged` has the curves whose means are shown.
+fn notes_on_unlisted_nulls(
+  well: Well,
+  picked: [Layer],
+  averaged: [Text],
+  config: Config,
+) -> List<Text> {
   var notes = List<Text>()
   along = layers.readings_along(well, picked)
   for column, curve in config.curves() {
     cutoffs = config.cutoffs_by_column().filter(cutoff => cutoff.column == column)
-    if cutoffs.is_empty() or cutoffs.any(cutoff => cutoff.min is not none) { continue }
+    is_used = not cutoffs.is_empty() or averaged.any(name => config.column(name) == column)
+    if not is_used or cutoffs.any(cutoff => cutoff.min is not none) { continue }
     for at in along {
       if well.rows[at].values[column] is some(value) and value <= suspect_value {
         place = "MD {short(well.rows[at].measured)} {config.depth_unit.name}"
@@ -122,6 +128,16 @@ fn notes_on_unlisted_nulls(well: Well, picked: [Layer], config: Config) -> List<
   }
 
   notes
+}
+
+fn notes_on_skipped_rock(total: Figures, config: Config) -> List<Text> {
+  var curves = List<Text>()
+  for at, mean in total.means {
+    if mean.weight < total.net { curves.push_unique(config.averages[at]) }
+  }
+
+  if curves.is_empty() { return [] }
+  ["Some net rock is left out of the means of {curves.join(", ")}, where values are missing."]
 }
 
 // Every measurement that the team has a cutoff for is present, and within its limits.
@@ -270,7 +286,9 @@ pub fn Study.new(
     none
   }
 
-  nulls = notes_on_unlisted_nulls(logged, picked, config)
+  averaged: List<Text> = if summary is none { [] } else { config.averages }
+  nulls = notes_on_unlisted_nulls(logged, picked, averaged, config)
+  skipped = summary.map(shown => notes_on_skipped_rock(shown.total, config)) else []
   Study {
     title,
     config,
@@ -278,7 +296,10 @@ pub fn Study.new(
     layers: picked,
     tops,
     summary,
-    notes: lost + notes_on(logged, survey, tops, logged_end, config.depth_unit.name) + nulls,
+    notes: lost
+      + notes_on(logged, survey, tops, logged_end, config.depth_unit.name)
+      + nulls
+      + skipped,
     well: logged,
   }
 }

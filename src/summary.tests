@@ -148,6 +148,15 @@ test "each mean is the model's, which is worked out exactly" (hole: Hole) {
   expect printed(result).map(row => row[7]) == expected
 }
 
+test "there's a note just if a mean leaves out some net rock" (hole: Hole) {
+  result = hole.study()
+  is_skipped = result.layers.any(layer => {
+    hole.porosities(result, layer.top.units, layer.base.units).size < layer.thickness().units
+  })
+
+  expect result.notes.count(note => note.contains("means of phi")) == if is_skipped { 1 } else { 0 }
+}
+
 test "the printed Net adds up to the table's total, and is within Logged, which is within Gross" (
   hole: Hole,
 ) {
