@@ -11,6 +11,7 @@ import ./study { Study }
 import ./svg { group, label, px, rectangle, rule }
 import ./track
 import ./wrap
+import ./zone_column { ZoneColumn }
 
 const style: Html = embed "style.html"
 
@@ -49,7 +50,7 @@ fn heading(study: Study) -> List<Line> {
 }
 
 // A sample of each stroke, with what it means.
-fn key() -> List<Html> {
+fn key(has_tops: Bool) -> List<Html> {
   var parts = List<Html>(), x = 0
   for (class, meaning) in [
     ("on-scale", "on scale"),
@@ -64,7 +65,13 @@ fn key() -> List<Html> {
   parts.push("<path d='M{px(x)} -7l5 3l-5 3z'/>\n")
   parts.push(label(x + 1100, 0, "faint", "too far to wrap"))
   parts.push("<path class='cutoff' stroke='#222' d='M{px(x + 13_000)} -10v12'/>\n")
-  parts + [label(x + 13_800, 0, "faint", "cutoff")]
+  parts.push(label(x + 13_800, 0, "faint", "cutoff"))
+  if has_tops {
+    parts.push(zone_column.top_line(x + 19_000, x + 22_200, -400))
+    parts.push(label(x + 22_800, 0, "faint", "top"))
+  }
+
+  parts
 }
 
 const min_width = 63_000  // This has room for the key and the table.
@@ -100,18 +107,28 @@ fn depths(study: Study, axis: Axis, header: Int) -> List<Html> {
   parts
 }
 
-// The columns, side by side, and how wide they are together.
-fn columns(study: Study, axis: Axis, header: Int) -> (List<Html>, Int) {
+// The columns, side by side, and how wide and tall they are together.
+fn columns(study: Study, axis: Axis, header: Int) -> (List<Html>, Int, Int) {
   var parts: List<Html> = [group(0, 0, "depths", depths(study, axis, header))]
-  var x = depths_width + gutter, colors_used = 0
+  var x = depths_width, height = flags.height(study, axis), colors_used = 0
+  if study.summary is some(summary) {
+    names = ZoneColumn(summary, axis)
+    parts.push(group(x, 0, "zones", names.draw(header)))
+    x += names.width
+    height = max(height, names.height)
+  }
+
+  tops_start = x - zone_column.bar_width
+  x += gutter
   for each in study.config.tracks {
     parts.push(group(x, 0, "track", track.draw(study, each, axis, header, colors_used)))
     x += wrap.width + gutter
     colors_used += each.curves.size
   }
 
+  parts.append(zone_column.top_lines(study.tops, axis, tops_start, x - gutter))
   parts.push(group(x, 0, "flags", flags.draw(study, axis, header)))
-  (flags.bands(study, axis, x, "band") + parts, x + flags.width)
+  (flags.bands(study, axis, x, "band") + parts, x + flags.width, height)
 }
 
 const cell_width = 10_400
@@ -156,12 +173,12 @@ pub fn draw(study: Study) -> Text {
   }
 
   y += line_height
-  parts.push(group(0, y, "key", key()))
+  parts.push(group(0, y, "key", key(not study.tops.is_empty())))
 
   y += line_height + header
-  (body, body_width) = columns(study, axis, header)
+  (body, body_width, body_height) = columns(study, axis, header)
   parts.push(group(0, y, "columns", body))
-  y += flags.height(study, axis) + line_height
+  y += body_height + line_height
   (table_parts, table_height) = layer_table(study)
   parts.push(group(0, y, "table", table_parts))
   y += table_height

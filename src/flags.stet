@@ -7,7 +7,7 @@ import ./svg { label, px, rectangle }
 
 pub const width = 13_600
 const bar_width = 2000
-const label_height = 1400
+pub const label_height = 1400
 
 // Labels that touch, and so move as one. `sum` adds up where each would have the first one go.
 data Cluster { count: Int, sum: Int }
@@ -16,7 +16,7 @@ fn Cluster.start(self) -> Int { @sum.floor_div(@count) }
 
 // Moves labels apart, as little as possible, until none overlap. They stay between 0 and `room` if
 // they fit, and otherwise run on below it.
-fn spread(wanted: [Int], room: Int) -> List<Int> {
+pub fn spread(wanted: [Int], room: Int) -> List<Int> {
   var clusters = List<Cluster>()
   for index, y in wanted {
     var cluster = Cluster { count: 1, sum: y - index * label_height }

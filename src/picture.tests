@@ -4,6 +4,7 @@ import ./chart
 import ./config
 import ./study { Study }
 import ./survey
+import ./tops { Top }
 
 // A place on the page, in pixels from its top left corner.
 pub data Spot { x: F64, y: F64 }
@@ -90,10 +91,12 @@ pub fn Picture.new(source: Str) -> Picture {
   Picture { source, shapes }
 }
 
-pub fn draw(readings: Str, stations: Str, team: Str) -> Picture {
+pub fn draw(readings: Str, stations: Str, team: Str, tops_csv: Str = "") -> Picture {
   settings = config.read(team)
   found = study.read_readings(readings, settings)
-  Picture(chart.draw(Study("Test", found, survey.read("MD,INC\n{stations}"), settings)))
+  path = survey.read("MD,INC\n{stations}")
+  formations: List<Top> = if tops_csv.is_empty() { [] } else { tops.read(tops_csv, path) }
+  Picture(chart.draw(Study("Test", found, path, settings, formations)))
 }
 
 pub fn Picture.find(self, column: Str, class: Str) -> List<Shape> {

@@ -10,6 +10,16 @@ pub fn label(x: Int, y: Int, class: Str, text: Str) -> Html {
   "<text x='{px(x)}' y='{px(y)}' class='{class}'>{text}</text>\n"
 }
 
+// Enough room for a label, even in bold. Names are often all capitals, so an average won't do.
+pub fn text_width(text: Str) -> Int {
+  text.char_list().sum(character => match character {
+    'm' | 'w' | 'M' | 'W' | '@' | '%' => 1250
+    'a'..='z' | '0'..='9' | ' ' | '.' | '(' | ')' => 800
+    '!'..='~' => 950
+    else => 1250
+  })
+}
+
 pub fn rule(from: (Int, Int), to: (Int, Int), class: Str) -> Html {
   "<path class='{class}' d='M{px(from.0)} {px(from.1)}L{px(to.0)} {px(to.1)}'/>\n"
 }
