@@ -1,5 +1,5 @@
 // Puts the whole picture together: a heading, then the depths, tracks and flags side by side, and
-// then the table of layers. Positions are in hundredths of a pixel.
+// then the table of layers and any summary of zones. Positions are in hundredths of a pixel.
 import markup
 import ./axis { Axis }
 import ./config { NamedCutoff }
@@ -8,7 +8,7 @@ import ./input { Invalid }
 import ./layers
 import ./report
 import ./study { Study }
-import ./svg { group, label, px, rectangle, rule }
+import ./svg { group, label, px, rectangle, rule, text_width }
 import ./track
 import ./wrap
 import ./zone_column { ZoneColumn }
@@ -133,23 +133,38 @@ fn columns(study: Study, axis: Axis, header: Int) -> (List<Html>, Int, Int) {
 
 const cell_width = 10_400
 
-// Returns the table, and its height.
-fn layer_table(study: Study) -> (List<Html>, Int) {
-  rows = report.rows(study)
+// Returns the table, and its height. `edges` has where each column ends.
+fn draw_table(rows: [List<Text>], edges: [Int]) -> (List<Html>, Int) {
   var parts = List<Html>(), y = 0
   for index, row in rows {
     if index == 1 or index == rows.size - 1 {
-      parts.push(rule((0, y + 500), (row.size * cell_width, y + 500), "major"))
+      parts.push(rule((0, y + 500), (edges[row.size - 1], y + 500), "major"))
     }
 
     y += line_height
     class = if index == 0 or index == rows.size - 1 { "end strong" } else { "end" }
     for column, cell in row {
-      if not cell.is_empty() { parts.push(label((column + 1) * cell_width, y, class, cell)) }
+      if not cell.is_empty() { parts.push(label(edges[column], y, class, cell)) }
     }
   }
 
   (parts, y)
+}
+
+fn layer_table(study: Study) -> (List<Html>, Int) {
+  rows = report.rows(study)
+  draw_table(rows, List.filled_by(rows[0].size, column => (column + 1) * cell_width))
+}
+
+// Where each column ends, if it's as wide as its widest cell.
+fn fitted_edges(rows: [List<Text>]) -> List<Int> {
+  var edges = List<Int>(), x = 0
+  for column in 0..rows[0].size {
+    x += gutter + (rows.map(row => text_width(row[column])).max() else panic("there's a heading"))
+    edges.push(x)
+  }
+
+  edges
 }
 
 pub fn draw(study: Study) -> Text {
@@ -182,6 +197,14 @@ pub fn draw(study: Study) -> Text {
   (table_parts, table_height) = layer_table(study)
   parts.push(group(0, y, "table", table_parts))
   y += table_height
+  if study.summary is some(summary) {
+    rows = report.summary_rows(summary, study.config)
+    edges = fitted_edges(rows)
+    (summary_parts, summary_height) = draw_table(rows, edges)
+    parts.push(group(0, y + line_height, "summary", summary_parts))
+    y += line_height + summary_height
+    width = max(width, edges[edges.size - 1])
+  }
 
   document(
     study.title,

@@ -249,3 +249,42 @@ test "labels are anchored where they're placed, and a cutoff's mark doesn't look
   expect 0.1 <= amount(page.style("cutoff"), "opacity") <= 0.3
   expect amount(page.style("cutoff"), "stroke-width") >= 2.5
 }
+
+// The summary's cells, a row at a time.
+fn summary_on(page: Picture) -> List<List<picture.Shape>> {
+  page.shapes
+    .filter(shape => shape.column == "summary" and not shape.text().is_empty())
+    .group_by(cell => cell.attribute("y"))
+    .values()
+}
+
+fn page_with_tops(tops_csv: Str) -> Picture {
+  averaging = team.replace("0.5", `0.5, "averages": ["rt"]`)
+  picture.draw("MD,GR,RT\n1,30,20\n2,30,40\n3,90,1", "0,0", averaging, tops_csv)
+}
+
+test "the summary is below the table of layers, and only if there are tops" {
+  page = page_with_tops("NAME,MD\nA & B,1.5\nC,2")
+  rows = summary_on(page)
+  expect rows.map(row => row.map(cell => cell.text()).join("|")) == [
+    "Zone|Top TVD|Base TVD|Gross (m)|Logged (m)|Net (m)|N/G|rt",
+    "(above)|1.00|1.50|0.50|0.50|0.50|1.000|30.0000",
+    "A &amp; B|1.50|2.00|0.50|0.50|0.50|1.000|30.0000",
+    "C|2.00|3.00|1.00|1.00|0.00|0.000",
+    "Total|1.00|3.00|2.00|2.00|1.00|0.500|30.0000",
+  ]
+
+  expect page.find("table", "end strong").all(cell => cell.spot().y + 20.0 < rows[0][0].spot().y)
+  expect rows[4][0].spot().y < page.shapes[0].size("height")
+  expect not plain_page().shapes.any(shape => shape.column is "summary" | "zones")
+}
+
+test "the summary and the page widen for a long name" {
+  page = page_with_tops("NAME,MD\n{"W".repeat(100)},1")
+  row = summary_on(page)[1]
+  expect row[0].spot().x > 100.0 * 11.0
+    and row[row.size - 1].spot().x < page.shapes[0].size("width")
+  for at in 1..row.size {
+    expect row[at].spot().x - row[at - 1].spot().x > F64(row[at].text().size) * 7.0
+  }
+}
