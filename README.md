@@ -1,15 +1,16 @@
 # welllog
 
 Draws a well's measurements as an SVG of parallel tracks against true vertical depth (TVD), and
-flags the rock layers that meet your cutoffs.
+flags the rock layers that meet your cutoffs. Given formation tops, it also sums up each formation.
 
     stet build -o tmp/welllog
     tmp/welllog example/tern-7.las -s example/survey.csv -c example/team.json -o tmp/tern-7.svg
     tmp/welllog example/tern-7.las -s example/survey.csv -c example/team.json --table
 
 Without `-o`, the chart is printed. `--table` gives just its table of layers, as text, and `--title`
-names it. The exit code is 1 for a mistake in an input, 2 for a wrong command line or a file that
-can't be read, and 3 if the output can't be written.
+names it. `--tops` adds formations to the chart, and `--zones` then gives just their summary, as
+CSV. The exit code is 1 for a mistake in an input, 2 for a wrong command line or a file that can't
+be read, and 3 if the output can't be written.
 
 ## Inputs
 **Readings** are LAS 1.2 or 2.0, or CSV with a header. Distance along the hole is the column `MD`,
@@ -21,7 +22,10 @@ measurement.
 degrees. Without `AZI`, the hole keeps one bearing, and a note says so unless every inclination is
 zero. Depths are converted by minimum curvature.
 
-In either CSV, a row whose cells are all blank is skipped. One with values but no depth is refused.
+**The tops** are CSV with the column `NAME`, and `MD` or else `TVD`, in any order of rows. A depth
+can't be negative. A name can't be blank, repeated, `Total` or `(above)`, in any case.
+
+In any CSV, a row whose cells are all blank is skipped. One with values but no depth is refused.
 
 **The config** is JSON, such as [example/team.json](example/team.json). Curves are named in any case.
 
@@ -31,7 +35,8 @@ In either CSV, a row whose cells are all blank is skipped. One with values but n
 | `min_thickness` | 0 | Layers that are thinner than this, vertically, are excluded. |
 | `depth_unit` | `"m"` | Or `"ft"`. A LAS file in another unit is refused. |
 | `max_gap` | 1.5 × the median step | No curve or layer crosses a longer step between readings. |
-| `null_values` | `[-999.25, -999, -9999]` | These mean "missing", as does a LAS file's own `NULL`, unless that's blank or `NaN`. |
+| `null_values` | `[-999.25, -999, -9999]` | These mean "missing", as does a LAS file's own `NULL`, unless that's blank or `NaN`. Your list replaces the default one, so repeat any of those that you need. |
+| `averages` | `[]` | The curves to give means of in the summary, such as `["NPHI", "GR"]`. |
 | `depth_scale` | 200 | The chart is drawn at 1 to this. |
 | `tracks` | needed for a chart | Each has `curves`, a `scale` of `"linear"` (the default) or `"log"`, and optional `shading`. |
 
@@ -49,6 +54,36 @@ to the left of the second, and may have a `color` too.
   or some are left out because the hole climbs, a note says so, on the chart and on standard error.
 - If a curve whose cutoff has no `min` is -999 or less along a layer, that may be a null that isn't
   in `null_values`. The layer stays, and a note gives the first such value along the hole.
+
+## Zones and their summary
+    tmp/welllog example/tern-7.las -s example/survey.csv -c example/team.json --tops example/tops.csv --zones
+
+    Well,Zone,Top TVD,Base TVD,Gross (m),Logged (m),Net (m),N/G,NPHI,GR
+    Tern 7,Heather,2196.35,2224.09,27.74,11.16,0.00,0.000,,
+    Tern 7,Tarbert,2224.09,2236.40,12.31,12.31,9.85,0.800,0.1075,29.8888
+    Tern 7,Ness,2236.40,2255.90,19.50,19.50,7.65,0.392,0.2001,40.9874
+    Tern 7,Etive,2255.90,2261.14,5.24,3.79,3.22,0.850,0.2072,40.5112
+    Tern 7,Rannoch,2261.14,2263.55,2.41,2.41,1.45,0.602,0.1996,41.6769
+    Tern 7,Dunlin,2263.55,2273.18,9.63,9.63,0.00,0.000,,
+    Tern 7,Total,2196.35,2273.18,76.83,58.80,22.17,0.377,0.1600,36.0323
+
+Tops are ordered by their vertical depth, rounded like a layer's, and ties keep the file's order. A
+zone runs from its top to the next, and the last to the deepest reading, if that's below it. Any
+readings above the first top make a zone named `(above)`. `Total` treats all of the zones as one.
+
+- **Gross** is base less top.
+- **Logged** is the part that could be judged: what would be in layers if the cutoffs had no limits
+  and there were no minimum.
+- **Net** is the part that's in layers. Tops change no layer, so a zone's part of one may be thinner
+  than the minimum.
+- **N/G** is Net over Logged, and not over Gross, so missing data doesn't count as bad rock.
+- **Means** are arithmetic, even for a curve on a log track, and are over the zone's net rock. Each
+  step between two of a layer's counted readings has the mean of its ends, and weighs as much as its
+  thickness in the zone. A step with an end missing is skipped, and a note names the curve. Where
+  means are shown, an averaged curve also gets the note on unlisted nulls, unless it has a `min`.
+
+On the chart, a top is a heavy line of dashes and dots, a column beside the depths names the zones,
+and the summary is below the table of layers. The axis doesn't grow to reach a top.
 
 ## Where the hole climbs
 The first pass decides each vertical depth, whether it was downward or upward. A reading is left out

@@ -5,6 +5,7 @@
     { "curve": "RHOB", "min": 2.0, "max": 2.4 }
   ],
   "min_thickness": 0.5,
+  "averages": ["NPHI", "GR"],
   "tracks": [
     {
       "curves": [

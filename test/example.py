@@ -2,6 +2,7 @@
 """Runs the built program on the example well, and reads the chart with a real XML parser."""
 import os
 import subprocess
+import textwrap
 from pathlib import Path
 from xml.etree import ElementTree
 
@@ -21,3 +22,12 @@ assert labels[1:] == [f"{thickness} m" for thickness in thicknesses[:-1]], label
 
 wrapped = [element for element in elements if element.get("class") == "wrapped"]
 assert len(wrapped) == 5, "GR, RT, RHOB and NPHI wrap, and the key has a sample"
+
+command += ["--tops", example / "tops.csv"]
+summary = subprocess.check_output(command + ["--zones"], text=True)
+assert textwrap.indent(summary, "    ") in (example.parent / "README.md").read_text(), summary
+
+chart = ElementTree.fromstring(subprocess.check_output(command))
+[drawn] = [group for group in chart.iter() if group.get("class") == "summary"]
+cells = [cell for line in summary.splitlines() for cell in line.split(",")[1:] if cell]
+assert [element.text for element in drawn if element.text] == cells
