@@ -16,6 +16,12 @@ awk 'BEGIN { print "MD,INC,AZI"; for (i = 0; i <= 10000; i++) print i * 10 ",60,
 grep -q '>Total 25000.00 m in 10,000 qualifying layers<' chart.svg
 test "$(tail -n 1 chart.svg)" = '</svg>'
 
+# A top at every meter of the hole cuts each layer into several zones.
+awk 'BEGIN { print "NAME,MD"; for (i = 0; i < 100000; i++) print "Zone " i "," i }' > tops.csv
+"$PROGRAM" log.csv -s survey.csv -c "$(dirname "$0")/../example/team.json" --tops tops.csv --zones > zones.csv
+test "$(tail -n 1 zones.csv)" = 'log.csv,Total,0.00,50000.00,50000.00,49999.95,25000.00,0.500,0.1000,30.0000'
+test "$(wc -l < zones.csv)" -eq 100002
+
 # The same length of unbroken sand, in a hole that rises and falls ever further. Each swing passes
 # over all of the depths before it, so most readings are left out, but it's all one layer.
 awk 'BEGIN {
@@ -30,3 +36,6 @@ awk 'BEGIN {
 "$PROGRAM" log.csv -s survey.csv -c "$(dirname "$0")/../example/team.json" -o chart.svg 2> err
 grep -q 'climbs' err
 grep -q ' m in 1 qualifying layer<' chart.svg
+
+"$PROGRAM" log.csv -s survey.csv -c "$(dirname "$0")/../example/team.json" --tops tops.csv -o chart.svg 2> err
+test "$(grep -c '>Zone 99999<' chart.svg)" = 2
