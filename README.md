@@ -118,6 +118,8 @@ damaged inputs.
 | **Readings** | Those that are accepted run strictly down the hole, and none of `null_values` is taken for a measurement. | Reading the files and the config, finding each curve's column, the default nulls, and a LAS file's own `NULL` and depth unit. |
 | **Depths** | Each reading keeps its own values, at the vertical depth that the survey's conversion gives it. It's left out, and tallied, just if it's strictly between two earlier ones. Neighbors in depth are joined just if they're neighbors along the hole too, and their step is within `max_gap`. | The conversion itself, against a walk along the hole. The order of readings at one depth, the default `max_gap`, and the notes. |
 | **Layers** | Every reading along a layer's part of the hole, left out or not, has each measurement with a cutoff, within its limits. A layer never crosses a gap, and its printed thickness is never below the minimum. (Rounding can add almost 0.01 to the true one.) An unbroken run of such readings that's thick enough is inside one layer, if each is the deepest so far or each is the shallowest. So is any thick enough run of neighbors in depth with good, unbroken hole between each and the next. No layers overlap, and the total is exactly the sum of their thicknesses. | Printing them in the table, and drawing their flags and labels. |
+| **Zones** | Zones follow on from each other, and cover all of the readings that count. Each one's Net is just its part of the layers, and they add up exactly to the layers' total, wherever the tops fall. In every row, Net is at most Logged, and Logged is at most Gross. | Reading the tops, which name and depth each zone gets, Logged's exact value, N/G, printing the summary, and drawing it, the tops and the names. |
+| **Means** | The steps that are found are between neighboring counted readings of a layer. One is used only if both of its ends are present, and with the weight of its thickness inside the zone. | That no step is missed, that each mean gets its own curve and zone, the arithmetic and its rounding, and the notes. |
 | **The depth axis** | It covers the depths that it's given, and is true to its scale to a hundredth of a pixel. | The lengths of a meter and a foot, the grid, and the TVD and MD labels. |
 | **Curves** | A curve has a point just for each value that's present and can be placed, at that reading's depth. Each piece is inside its track, and on the line between two joined readings, to a hundredth of a pixel. No piece of that line is left out, and only one that's on scale gets the on-scale class. | Placing a value on its scale, dots and arrows, headers and cutoff marks, writing the pieces into the SVG, and how the style sheet draws each class. |
 | **Shading** | An area spans only joined readings where both curves are present. It reaches a reading only if they've crossed there, and otherwise narrows to a point. | That it's between the curves that the config names, where that point is, that no crossing is missed, wrapping the areas, and writing them into the SVG. |
@@ -125,6 +127,8 @@ damaged inputs.
 Tests chart generated wells, both straight and winding, and read the SVG back as a person would. They find each curve, shaded
 area and flag by the printed depth labels and scale ends, and compare it with the readings. They
 read the style sheet, but don't render the picture. That the output never replaces an input is
-checked on each run.
+checked on each run. Summaries of generated wells are compared with a model that judges each
+hundredth of depth by itself.
 
-A million readings of six curves take about 3 seconds and 800 MB.
+A million readings of six curves take about 3 seconds and 800 MB, or 4 seconds and 1 GB with
+100,000 tops.

@@ -3,8 +3,21 @@ import ./layers { Layer, Length, rounded }
 import ./well { Well }
 import ./zones { Zone }
 
+// It runs from one of the layer's samples to the next, at their rounded depths.
+spec fn is_step_of(step: Layer, layer: Layer, well: Well) -> Bool {
+  layer.first <= step.first
+    and step.first + 1 == step.last <= layer.last
+    and step.last < well.samples.size
+    and step.top == rounded(well.samples[step.first].vertical)
+    and step.base == rounded(well.samples[step.last].vertical)
+}
+
 // Cuts the layers at each of their samples, and leaves out the steps that have no thickness.
 pub fn steps(well: Well, picked: [Layer]) -> List<Layer> {
+  claim every step in result {
+    any layer in picked { is_step_of(step, layer, well) }
+  }
+
   var found = List<Layer>()
   for layer in picked {
     for first in layer.first..layer.last {
@@ -20,7 +33,22 @@ pub fn steps(well: Well, picked: [Layer]) -> List<Layer> {
 // The measurements at a step's two ends, and its thickness inside a zone.
 data Term { upper: F64, lower: F64, weight: Length }
 
+spec fn is_measured(well: Well, sample: Size, column: Size, value: F64) -> Bool {
+  sample < well.samples.size
+    and well.rows[well.samples[sample].row].values.get(column) is some(some(present))
+    and identical(present, value)
+}
+
 fn terms(well: Well, steps: [Layer], zone: Zone, column: Size) -> List<Term> {
+  // Only measurements that are present count, and only for rock that's inside the zone.
+  claim every term in result {
+    term.weight > 0 and any step in steps {
+      is_measured(well, step.first, column, term.upper)
+        and is_measured(well, step.last, column, term.lower)
+        and term.weight.units == zones.overlap(step, zone.top.units, zone.base.units)
+    }
+  }
+
   var found = List<Term>()
   for step in zone.among(steps) {
     upper = well.rows[well.samples[step.first].row].values[column] else continue

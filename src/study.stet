@@ -8,7 +8,7 @@ import ./input { Invalid }
 import ./las
 import ./layers { Layer }
 import ./readings { Readings, Row, has_no_null, runs_down }
-import ./summary { Figures, Summary }
+import ./summary { Figures, Summary, adds_up }
 import ./survey { Survey }
 import ./tops { Top }
 import ./well { Well }
@@ -252,6 +252,10 @@ pub fn Study.new(
       }
     }
   }
+
+  // Wherever the tops fall, the zones' Net is all of the layers' rock, and only what was logged.
+  claim (result.summary is not none) == (wants_summary and tops.size > 0)
+  claim if result.summary is some(shown) { adds_up(shown, result.layers) }
 
   logged_end = found.rows[found.rows.size - 1].measured
   lost = notes_on_lost_readings(found, config.depth_unit.name)

@@ -1,16 +1,31 @@
 // The figures for each zone, and for all of them as one.
+part proofs/summary
+
 import ./config { Config }
 import ./layers { Cutoff, Layer, Length, rounded }
 import ./means { Mean }
 import ./tops { Top, total_name }
 import ./well { Well }
-import ./zones { Zone }
+import ./zones { Zone, covered, is_nested, is_stacked }
 
 // There's a mean for each of the config's `averages`.
 pub data Figures { zone: Zone, logged: Length, net: Length, means: List<Mean> }
 pub data Summary { zones: List<Figures>, total: Figures }
 
 pub type Ratio = Decimal(3)
+
+pub spec fn is_in_proportion(figures: Figures) -> Bool {
+  0 <= figures.net <= figures.logged <= figures.zone.base - figures.zone.top
+}
+
+// The zones' Net comes to the layers' total, and no row has more Net than Logged, or Logged than
+// Gross.
+pub spec fn adds_up(summary: Summary, picked: [Layer]) -> Bool {
+  summary.zones.sum(figures => figures.net.units) == summary.total.net.units
+    and summary.total.net.units == picked.sum(layer => layer.base.units - layer.top.units)
+    and is_in_proportion(summary.total)
+    and every figures in summary.zones { is_in_proportion(figures) }
+}
 
 // This is none if nothing was logged.
 pub fn Figures.net_to_gross(self) -> Ratio? {
@@ -25,6 +40,14 @@ fn measure(
   steps: [Layer],
   config: Config,
 ) -> Figures {
+  proved require is_stacked(logged), is_stacked(picked), is_nested(picked, logged)
+  proved require zone.top <= zone.base
+  claim result.zone == zone and is_in_proportion(result)
+  claim result.net.units == covered(picked, zone.top.units, zone.base.units)
+  claim result.logged.units == covered(logged, zone.top.units, zone.base.units)
+
+  proof zones.covered_fits(logged, zone.top.units, zone.base.units)
+  proof zones.nested_covers_less(picked, logged, zone.top.units, zone.base.units)
   Figures {
     zone,
     logged: zone.thickness_of(logged),
@@ -34,6 +57,14 @@ fn measure(
 }
 
 pub fn Summary.new(well: Well, picked: [Layer], tops: [Top], config: Config) -> Summary {
+  proved require is_stacked(picked), are_good(picked, well, config.cutoffs_by_column())
+  claim adds_up(result, picked)
+
+  // Each zone's Net is just its own part of the layers.
+  claim every figures in result.zones {
+    figures.net.units == covered(picked, figures.zone.top.units, figures.zone.base.units)
+  }
+
   samples = well.samples
   parts =
     zones.divide(tops, rounded(samples[0].vertical), rounded(samples[samples.size - 1].vertical))
@@ -41,8 +72,8 @@ pub fn Summary.new(well: Well, picked: [Layer], tops: [Top], config: Config) -> 
   unlimited = config.cutoffs_by_column().map(cutoff => Cutoff { ..cutoff, min: none, max: none })
   logged = layers.pick(well, unlimited, 0)
   steps = means.steps(well, picked)
-  Summary {
-    zones: parts.map(zone => measure(zone, well, logged, picked, steps, config)),
-    total: measure(whole, well, logged, picked, steps, config),
-  }
+  proof good_rock_is_logged(well, config.cutoffs_by_column(), unlimited, picked, logged)
+  rows = parts.map(zone => measure(zone, well, logged, picked, steps, config))
+  proof nets_join_up(rows, picked)
+  Summary { zones: rows, total: measure(whole, well, logged, picked, steps, config) }
 }

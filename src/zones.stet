@@ -1,4 +1,6 @@
 // Divides a well into zones at its tops, and finds how much of each is in layers.
+part proofs/zones
+
 import ./layers { Layer, Length }
 import ./tops { Top, above_name }
 
@@ -9,6 +11,11 @@ pub fn Zone.gross(self) -> Length { @base - @top }
 // `shallowest` and `deepest` are the readings' rounded depths.
 pub fn divide(tops: [Top], shallowest: Length, deepest: Length) -> List<Zone> {
   require not tops.is_empty()
+
+  // The zones cover all of the readings, and each starts where the one above it ends.
+  claim result.size > 0 and result[0].top <= shallowest and deepest <= result[result.size - 1].base
+  claim every zone in result { zone.top <= zone.base }
+  claim every i in 1..result.size { result[i - 1].base == result[i].top }
 
   ordered = tops.sorted_by(top => top.vertical.units)
   var zones = List.filled_by(ordered.size, at => Zone {
@@ -43,5 +50,8 @@ pub fn Zone.among(self, layers: [Layer]) -> [Layer] {
 }
 
 pub fn Zone.thickness_of(self, layers: [Layer]) -> Length {
+  proved require is_stacked(layers), @top <= @base
+  claim result.units == covered(layers, @top.units, @base.units)
+
   @among(layers).sum(layer => @share(layer))
 }
