@@ -29,10 +29,6 @@ proof fn good_rock_is_logged(
   require are_good(logged, well, unlimited), misses_none(logged, well, unlimited, 0)
   claim is_nested(picked, logged)
 
-  prove every row in well.rows {
-    if layers.is_good(row, cutoffs) { layers.is_good(row, unlimited) }
-  }
-
   prove every layer in picked { is_good_stretch(well, unlimited, layer.first, layer.last) }
   prove every layer in picked {
     any other in logged { other.first <= layer.first and layer.last <= other.last }

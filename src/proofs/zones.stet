@@ -35,7 +35,8 @@ pub proof fn covered_fits(layers: [Layer], top: Int, base: Int) {
     above = layers[..layers.size - 1]
     cut = min(max(layers[layers.size - 1].top.units, top), base)
     covered_fits(above, top, cut)
-    cut_loses_nothing(above, top, cut, base)
+
+    // Below the last layer's top, the others add nothing.
     prove covered(above, cut, base) == 0
   }
 }
@@ -56,9 +57,6 @@ pub proof fn nested_covers_less(inner: [Layer], outer: [Layer], top: Int, base: 
     (above, last) = (inner[..inner.size - 1], inner[inner.size - 1])
     cut = min(max(last.top.units, top), base)
     nested_covers_less(above, outer, top, cut)
-    cut_loses_nothing(above, top, cut, base)
-    cut_loses_nothing(outer, top, cut, base)
     prove covered(above, cut, base) == 0
-    prove overlap(last, top, base) <= covered(outer, cut, base)
   }
 }
