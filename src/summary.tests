@@ -138,14 +138,29 @@ fn Hole.porosities(self, result: Study, top: Int, base: Int) -> List<Int> {
 
 type FourPlaces = Decimal(4)
 
-test "each mean is the model's, which is worked out exactly" (hole: Hole) {
-  result = hole.study()
-  expected = hole.zones(result.well).map(((_, top, base)) => {
-    sums = hole.porosities(result, top, base)
+fn Hole.means(self, result: Study) -> List<Text> {
+  @zones(result.well).map(((_, top, base)) => {
+    sums = @porosities(result, top, base)
     FourPlaces.from_ratio(sums.sum(), sums.size * 2000, :half_up)?.text() else ""
   })
+}
 
-  expect printed(result).map(row => row[7]) == expected
+test "each mean is the model's, which is worked out exactly" (hole: Hole) {
+  result = hole.study()
+  expect printed(result).map(row => row[7]) == hole.means(result)
+}
+
+// A generated top seldom falls inside a step of a long layer.
+test "the means are the model's wherever a top cuts a layer, in a hole that turns up past its start" {
+  ways: List<Way> = [:level, :down, :down, :up, :up, :up, :steep, :steep, :steep, :steep]
+  readings = List.filled_by(ways.size, at => {
+    Reading { way: ways[at], step: :longest, rock: :sand, porosity: at * at * 4 }
+  })
+
+  hole = Hole { readings, tops: [Length.units(each(0..=80)), 0.4], minimum: 0 }
+  result = hole.study()
+  expect result.layers.size == 1 and result.well.left_out > 0
+  expect printed(result).map(row => row[7]) == hole.means(result)
 }
 
 test "there's a note just if a mean leaves out some net rock" (hole: Hole) {
