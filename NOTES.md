@@ -1,8 +1,10 @@
 # Notes
 
 ## Open questions about the spec
-- May a tops file call its depth `DEPT` or `DEPTH`, as a survey may? Today it can't, since that
-  doesn't say whether it's along the hole or vertical. Only `MD` and `TVD` are read.
+- What should `--only` list for a layer that crosses the zone's top or base? The ticket wants each
+  row as in the whole well's table, and Total to be the zone's Net. For such a layer, the rows then
+  wouldn't add up to Total, against rule 3 and SPEC.md. So today its row keeps its number, but gives
+  just its part in the zone, even if that's thinner than the minimum. The chart flags that part.
 
 ## Rules that must always hold
 1. A layer is flagged only where every measurement with a cutoff is present and passes, at every
@@ -19,6 +21,9 @@
 8. The zones' printed Net adds up exactly to the layers' printed total, wherever the tops fall.
 9. In every row of the summary, Net is at most Logged, and Logged is at most Gross.
 10. A mean uses only measurements that are present, on steps of that zone's net rock.
+11. Choosing a zone never changes which rock qualifies. Rule 2 is about whole layers, before
+    `--only` shows a zone's part of them.
+12. A zone's row in the summary is the same with and without `--only`.
 
 ## Other rules
 - Depths are read to four decimal places, and must be within 100,000 of the surface.
@@ -59,3 +64,9 @@
 - A zone with no thickness is named on the chart if its top is on it. A zone that gives way to the
   next at the very top of the axis isn't.
 - Names of thin zones move apart so as not to overlap, and each has a line to its zone.
+- The name after `--only` is compared as the tops' names are. `Total` isn't a zone.
+- A zone with no thickness lists no layer, even if it's inside one.
+- Where `--only` cuts a layer, the MD is interpolated as for the chart's MD labels. It's blank if no
+  curve runs there, because the hole climbed between the readings on either side.
+- With `--only`, the chart names just that zone, and draws just the tops at its top and base. A cut
+  layer's flag runs to the cut, or to the end of the axis if that comes first.
