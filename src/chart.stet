@@ -5,7 +5,7 @@ import ./axis { Axis }
 import ./config { NamedCutoff }
 import ./flags
 import ./input { Invalid }
-import ./layers
+import ./listing
 import ./report
 import ./study { Study }
 import ./svg { group, label, px, rectangle, rule, text_width }
@@ -35,10 +35,10 @@ fn describe(cutoff: NamedCutoff) -> Text {
 
 fn heading(study: Study) -> List<Line> {
   unit = study.config.depth_unit.name
-  count = study.layers.size.with_noun("qualifying layer", "qualifying layers")
+  count = study.listed.size.with_noun("qualifying layer", "qualifying layers")
   conditions = study.config.cutoffs.map(cutoff => describe(cutoff)).join(", ")
   lines: List<Line> = [
-    Line { class: "thickness", text: "Total {layers.total(study.layers)} {unit} in {count}" },
+    Line { class: "thickness", text: "Total {listing.total(study.listed)} {unit} in {count}" },
     Line {
       class: "plain",
       text: "Cutoffs: {conditions}, thickness ≥ {study.config.min_thickness} {unit}",

@@ -1,7 +1,7 @@
 // Flags the layers beside the tracks, and labels each with its thickness.
 import markup
 import ./axis { Axis }
-import ./layers { Layer }
+import ./listing { Entry }
 import ./study { Study }
 import ./svg { label, px, rectangle }
 
@@ -40,18 +40,18 @@ pub fn spread(wanted: [Int], room: Int) -> List<Int> {
 
 // How far down the labels reach, which is past the axis if there are many thin layers.
 pub fn height(study: Study, axis: Axis) -> Int {
-  max(axis.height(), study.layers.size * label_height)
+  max(axis.height(), study.listed.size * label_height)
 }
 
-fn extent(study: Study, layer: Layer, axis: Axis) -> (Int, Int) {
+fn extent(study: Study, entry: Entry, axis: Axis) -> (Int, Int) {
   samples = study.well.samples
-  (axis.y(samples[layer.first].vertical), axis.y(samples[layer.last].vertical))
+  (axis.y(samples[entry.layer.first].vertical), axis.y(samples[entry.layer.last].vertical))
 }
 
 // A rectangle for each layer, from the origin to `reach` on its right.
 pub fn bands(study: Study, axis: Axis, reach: Int, class: Str) -> List<Html> {
-  study.layers.map(layer => {
-    (top, base) = extent(study, layer, axis)
+  study.listed.map(entry => {
+    (top, base) = extent(study, entry, axis)
     rectangle(0, top, reach, base - top, class)
   })
 }
@@ -64,19 +64,18 @@ pub fn draw(study: Study, axis: Axis, header: Int) -> List<Html> {
   parts.push(label(width / 2, 1500 - header, "middle strong", "Layers"))
   parts.push(label(width / 2, 2900 - header, "middle small", "vertical thickness"))
 
-  middles = study.layers.map(layer => {
-    (top, base) = extent(study, layer, axis)
+  middles = study.listed.map(entry => {
+    (top, base) = extent(study, entry, axis)
     (top + base) / 2
   })
 
   for index, y in spread(middles, axis.height()) {
+    entry = study.listed[index]
     parts.push(
       "<path class='leader' d='M{px(bar_width)} {px(middles[index])}h4L{px(bar_width + 1600)} {px(y)}h3'/>\n"
     )
-    parts.push(
-      label(bar_width + 2200, y + 400, "thickness", "{study.layers[index].thickness()} {unit}")
-    )
-    parts.push(label(width - 400, y + 400, "small end faint", "#{index + 1}"))
+    parts.push(label(bar_width + 2200, y + 400, "thickness", "{entry.thickness()} {unit}"))
+    parts.push(label(width - 400, y + 400, "small end faint", "#{entry.number}"))
   }
 
   parts

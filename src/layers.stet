@@ -137,9 +137,3 @@ pub fn readings_along(well: Well, layers: [Layer]) -> List<Size> {
 
   positions
 }
-
-pub fn total(layers: [Layer]) -> Length {
-  claim result == layers.sum(layer => layer.base - layer.top)
-
-  layers.sum(layer => layer.thickness())
-}

@@ -1,4 +1,5 @@
 import ./depth { Distance }
+import ./listing
 import ./readings { Row }
 import ./survey
 
@@ -76,5 +77,5 @@ test "matches a model that counts hundredths" (steps: List<(Step, Rock)>, minimu
   layers = pick(well_of(rocks), cutoffs, minimum)
   expect layers.map(layer => (layer.top.units, layer.thickness().units))
     == runs.map(run => (run[0], run.size))
-  expect total(layers).units == runs.sum(run => run.size)
+  expect listing.total(listing.whole(layers)).units == runs.sum(run => run.size)
 }

@@ -2,6 +2,7 @@
 import csv
 import ./config { Config }
 import ./layers
+import ./listing
 import ./study { Study }
 import ./summary { Figures, Summary }
 
@@ -12,18 +13,18 @@ pub fn rows(study: Study) -> List<List<Text>> {
     ["Layer", "Top MD", "Base MD", "Top TVD", "Base TVD", "Thickness ({unit})"],
   ]
 
-  for index, layer in study.layers {
+  for entry in study.listed {
     cells.push([
-      "{index + 1}",
-      layers.rounded(study.well.samples[layer.first].measured).text(),
-      layers.rounded(study.well.samples[layer.last].measured).text(),
-      layer.top.text(),
-      layer.base.text(),
-      layer.thickness().text(),
+      "{entry.number}",
+      layers.rounded(study.well.samples[entry.layer.first].measured).text(),
+      layers.rounded(study.well.samples[entry.layer.last].measured).text(),
+      entry.top.text(),
+      entry.base.text(),
+      entry.thickness().text(),
     ])
   }
 
-  cells.push(["Total", "", "", "", "", layers.total(study.layers).text()])
+  cells.push(["Total", "", "", "", "", listing.total(study.listed).text()])
   cells
 }
 

@@ -7,6 +7,7 @@ import ./first_pass { is_deepest_yet, is_shallowest_yet }
 import ./input { Invalid }
 import ./las
 import ./layers { Layer }
+import ./listing { Entry }
 import ./readings { Readings, Row, has_no_null, runs_down }
 import ./summary { Figures, Summary, adds_up }
 import ./survey { Survey }
@@ -19,6 +20,7 @@ pub data Study {
   units: List<Text>,  // for each of the config's curves
   well: Well,
   layers: List<Layer>,
+  listed: List<Entry>,  // what the table and the flags show of the layers
   tops: List<Top>,
   summary: Summary?,  // if there are tops, and it's to be shown
   notes: List<Text>,  // what a reader should know before trusting the result
@@ -297,6 +299,7 @@ pub fn Study.new(
     title,
     config,
     units: found.units,
+    listed: listing.whole(picked),
     layers: picked,
     tops,
     summary,
