@@ -1,5 +1,5 @@
 // Picks the layers of rock that meet the cutoffs.
-import ./depth { Depth }
+import ./depth { Depth, Distance }
 import ./readings { Row }
 import ./well { Well, is_gap }
 
@@ -21,6 +21,8 @@ pub fn rounded(depth: Depth) -> Length {
 
   Length.units((depth.units + 50).floor_div(100))
 }
+
+pub fn distance(depth: Length) -> Distance { Distance.units(depth.units * 100) }
 
 pub spec fn is_good(row: Row, cutoffs: [Cutoff]) -> Bool {
   every cutoff in cutoffs {

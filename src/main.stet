@@ -17,16 +17,22 @@ data Options {
   survey: cli.File,    // CSV with the columns MD, INC and AZI
   config: cli.File,    // JSON with the cutoffs and tracks
   tops: cli.File?,     // CSV with each formation's NAME, and its MD or TVD
+  only: Text?,         // show just the zone with this name
   out: cli.File?,      // save to this file instead of printing
   title: Text?,        // the chart's title, instead of the well's or the file's name
   table: Bool,         // write the table of layers as text, instead of the chart
   zones: Bool,         // write the summary of zones as CSV, instead of the chart
 }
   where not zones or tops is not none, "--zones needs --tops",
+    only is none or tops is not none, "--only needs --tops",
     not (zones and table), "--zones can't be used with --table"
 
 Options is cli.Cli {
-  readings as "READINGS", survey as "-s --survey", config as "-c --config", out as "-o --out"
+  readings as "READINGS",
+  survey as "-s --survey",
+  config as "-c --config",
+  only as "--only NAME",
+  out as "-o --out"
 }
 
 data Failure { exit_code: u8, message: Text }
@@ -79,7 +85,11 @@ fn run(options: Options) {
 
   title = options.title
     else if found.well_name.is_empty() { file_name(options.readings) } else { found.well_name }
-  result = Study(title, found, path, settings, formations, wants_summary: not options.table)
+  var result = Study(title, found, path, settings, formations, wants_summary: not options.table)
+  if options.only is some(name) and options.tops is some(file) {
+    result.narrow(name) catch e { fail invalid(file, e) }
+  }
+
   output = if options.table {
     report.as_text(result)
   } else if options.zones {

@@ -13,6 +13,7 @@ import ./summary { Figures, Summary, adds_up }
 import ./survey { Survey }
 import ./tops { Top }
 import ./well { Well }
+import ./zones
 
 pub data Study {
   title: Text,
@@ -309,4 +310,11 @@ pub fn Study.new(
       + skipped,
     well: logged,
   }
+}
+
+// Shows just the zone with this name. The layers and the notes are still those of the whole well.
+pub fn Study.narrow(edit self, name: Str) {
+  zone = zones.named(zones.of_well(@well, @tops), name)
+  @listed = listing.in_zone(@layers, zone)
+  @summary = @summary?.only(zone)
 }

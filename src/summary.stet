@@ -65,9 +65,7 @@ pub fn Summary.new(well: Well, picked: [Layer], tops: [Top], config: Config) -> 
     figures.net.units == covered(picked, figures.zone.top.units, figures.zone.base.units)
   }
 
-  samples = well.samples
-  parts =
-    zones.divide(tops, rounded(samples[0].vertical), rounded(samples[samples.size - 1].vertical))
+  parts = zones.of_well(well, tops)
   whole = Zone { name: total_name, top: parts[0].top, base: parts[parts.size - 1].base }
   unlimited = config.cutoffs_by_column().map(cutoff => Cutoff { ..cutoff, min: none, max: none })
   logged = layers.pick(well, unlimited, 0)
@@ -76,4 +74,11 @@ pub fn Summary.new(well: Well, picked: [Layer], tops: [Top], config: Config) -> 
   rows = parts.map(zone => measure(zone, well, logged, picked, steps, config))
   proof nets_join_up(rows, picked)
   Summary { zones: rows, total: measure(whole, well, logged, picked, steps, config) }
+}
+
+// The zone's own row, and a total with the same figures.
+pub fn Summary.only(self, zone: Zone) -> Summary {
+  row = @zones.first_where(figures => figures.zone == zone)
+    else panic("it's one of the well's zones")
+  Summary { zones: [row], total: Figures { ..row, zone: Zone { ..zone, name: total_name } } }
 }

@@ -151,13 +151,17 @@ test "each mean is the model's, which is worked out exactly" (hole: Hole) {
 }
 
 // A generated top seldom falls inside a step of a long layer.
-test "the means are the model's wherever a top cuts a layer, in a hole that turns up past its start" {
+fn one_winding_layer(top: Int) -> Hole {
   ways: List<Way> = [:level, :down, :down, :up, :up, :up, :steep, :steep, :steep, :steep]
   readings = List.filled_by(ways.size, at => {
     Reading { way: ways[at], step: :longest, rock: :sand, porosity: at * at * 4 }
   })
 
-  hole = Hole { readings, tops: [Length.units(each(0..=80)), 0.4], minimum: 0 }
+  Hole { readings, tops: [Length.units(top), 0.4], minimum: 0 }
+}
+
+test "the means are the model's wherever a top cuts a layer, in a hole that turns up past its start" {
+  hole = one_winding_layer(each(0..=80))
   result = hole.study()
   expect result.layers.size == 1 and result.well.left_out > 0
   expect printed(result).map(row => row[7]) == hole.means(result)
@@ -181,4 +185,80 @@ test "the printed Net adds up to the table's total, and is within Logged, which 
   expect rows[..rows.size - 1].sum(row => length(row[5])) == length(total)
   expect rows[rows.size - 1][5] == total
   expect rows.all(row => 0 <= length(row[5]) <= length(row[4]) <= length(row[3]))
+}
+
+fn narrowed(whole: Study, name: Str) -> Study {
+  var result = copy whole
+  result.narrow(name)
+  result
+}
+
+test "a zone's row is the same by itself, and Total repeats it" (hole: Hole) {
+  result = hole.study()
+  rows = printed(result)
+  for row in rows[..rows.size - 1] {
+    expect printed(narrowed(result, row[0])) == [row, [Text("Total")] + copy row[1..]]
+  }
+}
+
+// The MD at a cut is on the line between the readings on either side, if they're neighbors.
+fn is_md_at(cell: Str, well: Well, mark: Int) -> Bool {
+  depth = Distance.units(mark * 100)
+  level = well.samples.filter(sample => sample.vertical == depth).map(sample => sample.measured)
+  if level.min() is some(first) { return length(cell).units == hundredths(first) }
+  above = well.samples.last_where(sample => sample.vertical < depth) else return false
+  below = well.samples.first_where(sample => sample.vertical > depth) else return false
+  if (above.row - below.row).abs() > 1 { return cell.is_empty() }
+  part = F64(depth - above.vertical) / F64(below.vertical - above.vertical)
+  along = F64(above.measured) + part * F64(below.measured - above.measured)
+  (F64(length(cell)) - along).abs() <= 0.0051
+}
+
+// Checks each zone's table against the whole well's, a hundredth of depth at a time.
+fn check_zone_tables(result: Study) {
+  (whole, summary) = (report.rows(result), printed(result))
+  for zone in summary[..summary.size - 1] {
+    cells = report.rows(narrowed(result, zone[0]))
+    (rows, total) = (cells[1..cells.size - 1], cells[cells.size - 1][5])
+    expect total == zone[5] and rows.sum(row => length(row[5])) == length(total)
+
+    top = length(zone[1]).units
+    marks = List.filled_by(length(zone[3]).units, at => top + at)
+    var next = 0
+    for full in whole[1..whole.size - 1] {
+      inside = marks.filter(mark => length(full[3]).units <= mark < length(full[4]).units)
+      if inside.is_empty() { continue }
+      (row, edges) = (rows[next], [inside[0], inside[inside.size - 1] + 1])
+      next += 1
+      expect row[0] == full[0] and length(row[5]).units == inside.size
+      for side, edge in edges {
+        expect length(row[3 + side]).units == edge
+        if row[3 + side] == full[3 + side] {
+          expect row[1 + side] == full[1 + side]
+        } else {
+          expect is_md_at(row[1 + side], result.well, edge)
+        }
+      }
+    }
+
+    expect next == rows.size
+  }
+}
+
+test "a zone's table has the whole well's rows, cut to the zone, and adds up to its Net" (
+  hole: Hole,
+) {
+  check_zone_tables(hole.study())
+}
+
+test "a zone's table is right wherever a top cuts a layer, in a hole that turns up past its start" {
+  check_zone_tables(one_winding_layer(each(0..=80)).study())
+}
+
+test "a cut has no MD where the hole climbed between the readings on either side" {
+  result = one_winding_layer(80).study()
+  at = try result.well.samples[1..].find_where(sample => not sample.is_joined)
+  cut = hundredths(result.well.samples[at].vertical) + 1
+  row = report.rows(narrowed(one_winding_layer(cut).study(), "T0"))[1]
+  expect row[1] == "" and length(row[3]).units == cut
 }

@@ -1,9 +1,8 @@
 // Names the zones beside the depths, and draws their tops across the tracks.
 import markup
 import ./axis { Axis }
-import ./depth { Distance }
 import ./flags { label_height, spread }
-import ./layers { Length }
+import ./layers { distance }
 import ./summary { Summary }
 import ./svg { label, px, rectangle, text_width }
 import ./tops { Top }
@@ -18,8 +17,6 @@ data Bar { name: Text, top: Int, base: Int }
 
 // Its height is more than the axis's if there are many thin zones.
 pub type ZoneColumn { bars: List<Bar>, pub readonly width: Int, pub readonly height: Int }
-
-fn distance(depth: Length) -> Distance { Distance.units(depth.units * 100) }
 
 pub fn ZoneColumn.new(summary: Summary, axis: Axis) -> ZoneColumn {
   var bars = List<Bar>()

@@ -1,3 +1,4 @@
+import ./layers { Length }
 import ./picture { Picture, is_near }
 
 const team: Str = embed "../test/team.json"

@@ -1,8 +1,11 @@
 // Divides a well into zones at its tops, and finds how much of each is in layers.
 part proofs/zones
 
-import ./layers { Layer, Length }
+import unicode
+import ./input { Invalid }
+import ./layers { Layer, Length, rounded }
 import ./tops { Top, above_name }
+import ./well { Well }
 
 pub data Zone { name: Text, top: Length, base: Length }
 
@@ -33,6 +36,17 @@ pub fn divide(tops: [Top], shallowest: Length, deepest: Length) -> List<Zone> {
   }
 
   zones
+}
+
+pub fn of_well(well: Well, tops: [Top]) -> List<Zone> {
+  samples = well.samples
+  divide(tops, rounded(samples[0].vertical), rounded(samples[samples.size - 1].vertical))
+}
+
+pub fn named(zones: [Zone], name: Str) -> Zone {
+  key = unicode.name_key(name)
+  zones.first_where(zone => unicode.name_key(zone.name) == key)
+    else fail Invalid { message: "no zone is named \"{name}\"" }
 }
 
 // The thickness of the layer's part in this zone.
