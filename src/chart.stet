@@ -33,6 +33,17 @@ fn describe(cutoff: NamedCutoff) -> Text {
   }
 }
 
+// Names the zone if it's shown by itself. A cut layer may look too thin to qualify, so it says why.
+fn zone_heading(study: Study) -> List<Line> {
+  zone = study.only else return []
+  var text = "Zone {zone.name}, from {zone.top} to {zone.base} {study.config.depth_unit.name}"
+  if study.listed.any(entry => entry.thickness() < entry.layer.thickness()) {
+    text.add(". Layers are cut at its top and base.")
+  }
+
+  [Line { class: "strong", text }]
+}
+
 fn heading(study: Study) -> List<Line> {
   unit = study.config.depth_unit.name
   count = study.listed.size.with_noun("qualifying layer", "qualifying layers")
@@ -46,7 +57,7 @@ fn heading(study: Study) -> List<Line> {
     Line { class: "faint", text: "True vertical depth in {unit}, at 1:{study.config.depth_scale}" },
   ]
 
-  lines + study.notes.map(note => Line { class: "note", text: note })
+  zone_heading(study) + lines + study.notes.map(note => Line { class: "note", text: note })
 }
 
 // A sample of each stroke, with what it means.
@@ -170,7 +181,7 @@ fn fitted_edges(rows: [List<Text>]) -> List<Int> {
 pub fn draw(study: Study) -> Text {
   header = study.config.tracks.map(each => track.header_height(each)).max()
     else fail Invalid { message: "a chart needs \"tracks\"" }
-  samples = study.well.samples
+  samples = study.drawn()
   axis = Axis(
     samples[0].vertical,
     samples[samples.size - 1].vertical,

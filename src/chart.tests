@@ -288,3 +288,96 @@ test "the summary and the page widen for a long name" {
     expect row[at].spot().x - row[at - 1].spot().x > F64(row[at].text().size) * 7.0
   }
 }
+
+const two_sands = "MD,GR,RT\n1,30,20\n2,30,20\n3,90,20\n11,30,20\n12,30,20\n13,30,20\n14,90,20"
+
+fn zone_page(tops_csv: Str) -> Picture {
+  picture.draw(two_sands, "0,0\n99,0", team, "NAME,TVD\n{tops_csv}", only: "ness")
+}
+
+fn texts(page: Picture, column: Str, class: Str) -> List<Text> {
+  page.find(column, class).map(shape => shape.text())
+}
+
+test "a zone's chart is headed by its name and total, and has its table and summary" {
+  page = zone_page("Thin,10.2\nNess,10.5\nEtive,14.5\nDunlin,14.8")
+  expect texts(page, "chart", "strong") == ["Zone Ness, from 10.50 to 14.50 m"]
+  expect texts(page, "chart", "thickness") == ["Total 2.00 m in 1 qualifying layer"]
+  expect texts(page, "table", "end") == ["2", "11.00", "13.00", "11.00", "13.00", "2.00"]
+  expect texts(page, "flags", "small end faint") == ["#2"]
+  expect summary_on(page)[1..].map(row => row.map(cell => cell.text()).join("|"))
+    == ["Ness|10.50|14.50|4.00|3.00|2.00|0.667", "Total|10.50|14.50|4.00|3.00|2.00|0.667"]
+
+  // The other zones are on the axis too, but aren't shown.
+  expect texts(page, "zones", "end") == ["Ness"]
+  [top, base] = page.find("columns", "top").map(line => line.line().0.y) else panic("it has two")
+  expect is_near(top, page.ruler().y(10.5)) and is_near(base, page.ruler().y(14.5))
+}
+
+test "the heading says so if a layer is cut" {
+  page = zone_page(each("Ness,12.75\nEtive,20", "Ness,0\nEtive,1.25"))
+  expect texts(page, "chart", "strong")[0].ends_with(" m. Layers are cut at its top and base.")
+  expect texts(page, "chart", "thickness") == ["Total 0.25 m in 1 qualifying layer"]
+  expect texts(page, "flags", "thickness") == ["0.25 m"]
+}
+
+test "a zone can be charted even if the whole well is too tall" {
+  (log, close) = ("MD,GR,RT\n1,30,20\n9000,30,20", team.replace("0.5", `0.5, "depth_scale": 1`))
+  expect picture.draw(log, "0,0", close, "NAME,TVD\nA,2") fails Invalid { .. }
+  expect picture.draw(log, "0,0", close, "NAME,TVD\nA,2", only: "A").ruler().first.depth == 9000.0
+}
+
+// A reading is 0.004 above its whole meter, on it or 0.004 below it, so a top may round onto it.
+type Nudge = Int where -1 <= it <= 1
+type Beds = List<(Nudge, Gamma?)> where 1 <= it.size <= 12
+type Quarters = Int where 0 <= it <= 52
+
+// The shapes in the tracks, which are each placed from their own track's corner.
+fn tracks_on(page: Picture) -> List<Text> {
+  page.shapes.filter(shape => shape.column.starts_with("track")).map(shape => shape.source)
+}
+
+test "a zone's axis and tracks are those of a log with just its readings, and its flags are on them" (
+  beds: Beds,
+  ends: (Quarters, Quarters),
+) {
+  (top, base) = (F64(min(ends.0, ends.1)) / 4.0, F64(max(ends.0, ends.1)) / 4.0)
+  depths = List.filled_by(beds.size, at => F64((at + 1) * 1000 + beds[at].0 * 4) / 1000.0)
+  rows = List.filled_by(beds.size, at => {
+    "{depths[at]},{beds[at].1.map(value => "{value}") else ""},20"
+  })
+
+  inside = List.filled_by(beds.size, at => at).filter(at => top <= F64(at + 1) <= base)
+  if inside.is_empty() { return }  // That's refused, as main.tests shows.
+  close = team.replace("0.5", `0.5, "max_gap": 2, "depth_scale": 50`)
+  page =
+    picture.draw("MD,GR,RT\n{rows.join("\n")}", "0,0", close, "NAME,TVD\nA,{top}\nB,{base}", "A")
+  trimmed = picture.draw("MD,GR,RT\n{inside.map(at => rows[at]).join("\n")}", "0,0", close)
+  expect tracks_on(page) == tracks_on(trimmed)
+  expect texts(page, "depths", "middle strong") == texts(trimmed, "depths", "middle strong")
+
+  ruler = page.ruler()
+  listed = page.find("table", "end").chunks(6).map(row => row.map(cell => cell.number()))
+  (flags, bands) = (page.find("flags", "flag"), page.find("columns", "band"))
+  expect flags.size == listed.size and bands.size == listed.size
+  expect texts(page, "flags", "thickness") == listed.map(row => "{row[5].to_fixed(2)} m")
+  expect texts(page, "flags", "small end faint") == listed.map(row => "#{row[0]}")
+  for index, row in listed {
+    for bar in [flags[index], bands[index]] {
+      for side, y in [bar.spot().y, bar.spot().y + bar.size("height")] {
+        // The table's depths are rounded, which at this scale is up to 0.38 of a pixel.
+        expected = ruler.y(row[3 + side].clamp(ruler.first.depth, ruler.last.depth))
+        expect (y - expected).abs() <= 0.38
+      }
+    }
+  }
+}
+
+test "a cut layer's flag runs to the cut, or to the end of the axis" {
+  log = "MD,GR,RT\n8,30,20\n10,30,20\n12,30,20\n14,30,20"
+  (tops_csv, high, low) = each(("A,9\nB,12.5", 10.0, 12.5), ("A,7\nB,11", 8.0, 10.0))
+  page = picture.draw(log, "0,0", team, "NAME,TVD\n{tops_csv}", only: "A")
+  [flag] = page.find("flags", "flag") else panic("there's one layer")
+  expect is_near(flag.spot().y, page.ruler().y(high))
+  expect is_near(flag.spot().y + flag.size("height"), page.ruler().y(low))
+}

@@ -1,6 +1,7 @@
 // Flags the layers beside the tracks, and labels each with its thickness.
 import markup
 import ./axis { Axis }
+import ./layers { Length, distance, rounded }
 import ./listing { Entry }
 import ./study { Study }
 import ./svg { label, px, rectangle }
@@ -43,9 +44,15 @@ pub fn height(study: Study, axis: Axis) -> Int {
   max(axis.height(), study.listed.size * label_height)
 }
 
+// An entry ends at its layer's sample, or else at a cut, which may be past the end of the axis.
+fn edge(study: Study, end: Size, depth: Length, axis: Axis) -> Int {
+  vertical = study.well.samples[end].vertical
+  if rounded(vertical) == depth { return axis.y(vertical) }
+  axis.y(distance(depth).clamp(axis.top, axis.bottom))
+}
+
 fn extent(study: Study, entry: Entry, axis: Axis) -> (Int, Int) {
-  samples = study.well.samples
-  (axis.y(samples[entry.layer.first].vertical), axis.y(samples[entry.layer.last].vertical))
+  (edge(study, entry.layer.first, entry.top, axis), edge(study, entry.layer.last, entry.base, axis))
 }
 
 // A rectangle for each layer, from the origin to `reach` on its right.

@@ -95,6 +95,11 @@ fn run(options: Options) {
   } else if options.zones {
     report.summary_as_csv(result)
   } else {
+    if result.only is some(zone) and result.drawn().is_empty() {
+      message = "there are no readings to chart in the zone \"{zone.name}\""
+      fail invalid(options.readings, input.Invalid { message })
+    }
+
     chart.draw(result) catch e { fail invalid(options.config, e) }
   }
 

@@ -985,7 +985,7 @@ test "--only changes no note, even one about another zone's means" with scenario
     (flag, count) = each(("--table", 2), ("--zones", 4), ("", 4))
     whole = run_command("{chart_inputs} --tops tops {flag}").stderr
     expect whole.lines().size == count
-    expect run_command("{chart_inputs} --tops tops {flag} --only Tarbert").stderr == whole
+    expect run_command("{chart_inputs} --tops tops {flag} --only Ness").stderr == whole
   })
 }
 
@@ -1027,5 +1027,25 @@ test "a cut's MD follows the hole, even as it rises" with scenarios {
     )
     expect answer.stdout.lines()[1].words().list()
       == ["1", "1111.50", "1109.50", "1035.60", "1036.60", "1.00"]
+  })
+}
+
+test "a zone is charted only if it has readings" with scenarios {
+  with_tool(() => {
+    expect run_on_four_sands("--only dunlin {each("", "-o out")}") == CommandResult {
+      exit_code: 1,
+      stderr: "welllog: log.csv: there are no readings to chart in the zone \"Dunlin\"\n",
+    }
+
+    expect read_file("out") is none
+    expect run_on_four_sands("--only dunlin --zones").stdout.lines()[1]
+      == "log.csv,Dunlin,130.00,130.00,0.00,0.00,0.00,,"
+
+    // This zone is inside a layer, but between two of its readings.
+    thin = "NAME,MD\nThin,104.2\nRest,104.8"
+    expect run_on_four_sands("--only Thin", thin).exit_code == 1
+    expect run_on_four_sands("--only Thin --table", thin).stdout.ends_with(" 0.60\n")
+    expect run_on_four_sands("--only Rest", thin).stdout
+      .contains(">Total 3.20 m in 3 qualifying layers<")
   })
 }

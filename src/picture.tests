@@ -91,12 +91,20 @@ pub fn Picture.new(source: Str) -> Picture {
   Picture { source, shapes }
 }
 
-pub fn draw(readings: Str, stations: Str, team: Str, tops_csv: Str = "") -> Picture {
+pub fn draw(
+  readings: Str,
+  stations: Str,
+  team: Str,
+  tops_csv: Str = "",
+  only: Str = "",
+) -> Picture {
   settings = config.read(team)
   found = study.read_readings(readings, settings)
   path = survey.read("MD,INC\n{stations}")
   formations: List<Top> = if tops_csv.is_empty() { [] } else { tops.read(tops_csv, path) }
-  Picture(chart.draw(Study("Test", found, path, settings, formations)))
+  var result = Study("Test", found, path, settings, formations)
+  if not only.is_empty() { result.narrow(only) }
+  Picture(chart.draw(result))
 }
 
 pub fn Picture.find(self, column: Str, class: Str) -> List<Shape> {

@@ -12,8 +12,8 @@ import ./readings { Readings, Row, has_no_null, runs_down }
 import ./summary { Figures, Summary, adds_up }
 import ./survey { Survey }
 import ./tops { Top }
-import ./well { Well }
-import ./zones
+import ./well { Sample, Well }
+import ./zones { Zone }
 
 pub data Study {
   title: Text,
@@ -22,6 +22,7 @@ pub data Study {
   well: Well,
   layers: List<Layer>,
   listed: List<Entry>,  // what the table and the flags show of the layers
+  only: Zone?,          // if one zone is shown by itself
   tops: List<Top>,
   summary: Summary?,  // if there are tops, and it's to be shown
   notes: List<Text>,  // what a reader should know before trusting the result
@@ -302,6 +303,7 @@ pub fn Study.new(
     units: found.units,
     listed: listing.whole(picked),
     layers: picked,
+    only: none,
     tops,
     summary,
     notes: lost
@@ -317,4 +319,11 @@ pub fn Study.narrow(edit self, name: Str) {
   zone = zones.named(zones.of_well(@well, @tops), name)
   @listed = listing.in_zone(@layers, zone)
   @summary = @summary?.only(zone)
+  @tops.retain(top => top.vertical == zone.top or top.vertical == zone.base)
+  @only = zone
+}
+
+// The readings that the chart draws.
+pub fn Study.drawn(self) -> [Sample] {
+  if @only is some(zone) { zone.samples_of(@well) } else { @well.samples }
 }

@@ -82,7 +82,7 @@ fn cutoff_marks(study: Study, column: Size, scale: Scale, color: Str, axis: Axis
 pub fn draw(study: Study, track: Track, axis: Axis, header: Int, first_color: Int) -> List<Html> {
   traces = track.curves.map(curve => {
     column = study.config.column(curve.curve)
-    Trace(study.well.samples, study.well.rows, column, track.scale_of(curve), axis)
+    Trace(study.drawn(), study.well.rows, column, track.scale_of(curve), axis)
   })
 
   var parts = grid(track.scale_of(track.curves[0]), axis), curves = List<Html>()

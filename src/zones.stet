@@ -5,7 +5,7 @@ import unicode
 import ./input { Invalid }
 import ./layers { Layer, Length, rounded }
 import ./tops { Top, above_name }
-import ./well { Well }
+import ./well { Sample, Well }
 
 pub data Zone { name: Text, top: Length, base: Length }
 
@@ -61,6 +61,15 @@ pub fn Zone.among(self, layers: [Layer]) -> [Layer] {
   first = layers.partition_point(layer => layer.base <= @top)
   end = layers.partition_point(layer => layer.top < @base)
   layers[first..end]
+}
+
+// The samples whose rounded depths are in this zone, or on its top or base.
+pub fn Zone.samples_of(self, well: Well) -> [Sample] {
+  from well
+
+  first = well.samples.partition_point(sample => rounded(sample.vertical) < @top)
+  end = well.samples.partition_point(sample => rounded(sample.vertical) <= @base)
+  well.samples[first..end]
 }
 
 pub fn Zone.thickness_of(self, layers: [Layer]) -> Length {
