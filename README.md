@@ -9,8 +9,8 @@ flags the rock layers that meet your cutoffs. Given formation tops, it also sums
 
 Without `-o`, the chart is printed. `--table` gives just its table of layers, as text, and `--title`
 names it. `--tops` adds formations to the chart, and `--zones` then gives just their summary, as
-CSV. The exit code is 1 for a mistake in an input, 2 for a wrong command line or a file that can't
-be read, and 3 if the output can't be written.
+CSV. `--only NAME` narrows any of those to one formation. The exit code is 1 for a mistake in an
+input, 2 for a wrong command line or a file that can't be read, and 3 if the output can't be written.
 
 ## Inputs
 **Readings** are LAS 1.2 or 2.0, or CSV with a header. Distance along the hole is the column `MD`,
@@ -84,6 +84,26 @@ readings above the first top make a zone named `(above)`. `Total` treats all of 
 
 On the chart, a top is a heavy line of dashes and dots, a column beside the depths names the zones,
 and the summary is below the table of layers. The axis doesn't grow to reach a top.
+
+## One zone by itself
+    tmp/welllog example/tern-7.las -s example/survey.csv -c example/team.json --tops example/tops.csv --only etive --table
+
+    Layer   Top MD  Base MD  Top TVD  Base TVD  Thickness (m)
+        6  2453.20  2456.00  2256.47   2258.72           2.25
+        7  2457.80  2459.00  2260.17   2261.14           0.97
+    Total                                                3.22
+
+`--only` needs `--tops`, and takes a zone's name in any case, or `(above)`. A name that no zone has
+is refused. The same rock qualifies as without it, and the notes are still those of the whole well.
+
+- **The table** has the zone's layers, with their numbers in the whole well, and Total is the zone's
+  Net. A layer that only touches the zone isn't listed. One that crosses its top or base is cut
+  there, as layer 7 is above, so that the rows add up. That part may be thinner than the minimum.
+  Any other row is as in the whole well's table.
+- **The summary** has the zone's row, and Total with the same figures.
+- **The chart** has just the readings whose rounded vertical depths are in the zone, ends included,
+  and its axis fits them. It flags what the table lists, and its heading names the zone and says if
+  a layer was cut. A zone with no readings can't be charted, but still has a table and a summary.
 
 ## Where the hole climbs
 The first pass decides each vertical depth, whether it was downward or upward. A reading is left out

@@ -31,3 +31,6 @@ chart = ElementTree.fromstring(subprocess.check_output(command))
 [drawn] = [group for group in chart.iter() if group.get("class") == "summary"]
 cells = [cell for line in summary.splitlines() for cell in line.split(",")[1:] if cell]
 assert [element.text for element in drawn if element.text] == cells
+
+etive = subprocess.check_output(command + ["--only", "etive", "--table"], text=True)
+assert textwrap.indent(etive, "    ") in (example.parent / "README.md").read_text(), etive

@@ -22,6 +22,13 @@ awk 'BEGIN { print "NAME,MD"; for (i = 0; i < 100000; i++) print "Zone " i "," i
 test "$(tail -n 1 zones.csv)" = 'log.csv,Total,0.00,50000.00,50000.00,49999.95,25000.00,0.500,0.1000,30.0000'
 test "$(wc -l < zones.csv)" -eq 100002
 
+# One zone that's a slice of the last layer, and one that has all but the ends of the well.
+"$PROGRAM" log.csv -s survey.csv -c "$(dirname "$0")/../example/team.json" --tops tops.csv --only 'zone 99992' --table > table.txt
+test "$(sed -n 2p table.txt | tr -s ' ')" = '10000 99992.00 99993.00 49996.00 49996.50 0.50'
+printf 'NAME,MD\nMost,2\nRest,99992\n' > two.csv
+"$PROGRAM" log.csv -s survey.csv -c "$(dirname "$0")/../example/team.json" --tops two.csv --only most -o chart.svg
+grep -q '>Total 24997.50 m in 10,000 qualifying layers<' chart.svg
+
 # The same length of unbroken sand, in a hole that rises and falls ever further. Each swing passes
 # over all of the depths before it, so most readings are left out, but it's all one layer.
 awk 'BEGIN {
