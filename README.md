@@ -139,6 +139,7 @@ damaged inputs.
 | **Depths** | Each reading keeps its own values, at the vertical depth that the survey's conversion gives it. It's left out, and tallied, just if it's strictly between two earlier ones. Neighbors in depth are joined just if they're neighbors along the hole too, and their step is within `max_gap`. | The conversion itself, against a walk along the hole. The order of readings at one depth, the default `max_gap`, and the notes. |
 | **Layers** | Every reading along a layer's part of the hole, left out or not, has each measurement with a cutoff, within its limits. A layer never crosses a gap, and its printed thickness is never below the minimum. (Rounding can add almost 0.01 to the true one.) An unbroken run of such readings that's thick enough is inside one layer, if each is the deepest so far or each is the shallowest. So is any thick enough run of neighbors in depth with good, unbroken hole between each and the next. No layers overlap, and the total is exactly the sum of their thicknesses. | Printing them in the table, and drawing their flags and labels. |
 | **Zones** | Zones follow on from each other, and cover all of the readings that count. Each one's Net is just its part of the layers, and they add up exactly to the layers' total, wherever the tops fall. In every row, Net is at most Logged, and Logged is at most Gross. | Reading the tops, which name and depth each zone gets, Logged's exact value, N/G, printing the summary, and drawing it, the tops and the names. |
+| **One zone** | Choosing it changes no layer and no note. Each layer with rock in the zone is listed once, in order, with its own number and just its part in the zone, and nothing else is listed. Those parts add up exactly to the zone's Net. Its row of the summary is unchanged, and Total has the same figures. The readings that are picked for it are just the counted ones whose rounded depths are in it. | Finding the zone by its name, the MD at a cut, the refusals, printing the table and the summary, and drawing the picked readings, the flags and the heading. |
 | **Means** | The steps that are found are between neighboring counted readings of a layer. One is used only if both of its ends are present, and with the weight of its thickness inside the zone. | That no step is missed, that each mean gets its own curve and zone, the arithmetic and its rounding, and the notes. |
 | **The depth axis** | It covers the depths that it's given, and is true to its scale to a hundredth of a pixel. | The lengths of a meter and a foot, the grid, and the TVD and MD labels. |
 | **Curves** | A curve has a point just for each value that's present and can be placed, at that reading's depth. Each piece is inside its track, and on the line between two joined readings, to a hundredth of a pixel. No piece of that line is left out, and only one that's on scale gets the on-scale class. | Placing a value on its scale, dots and arrows, headers and cutoff marks, writing the pieces into the SVG, and how the style sheet draws each class. |
@@ -147,8 +148,8 @@ damaged inputs.
 Tests chart generated wells, both straight and winding, and read the SVG back as a person would. They find each curve, shaded
 area and flag by the printed depth labels and scale ends, and compare it with the readings. They
 read the style sheet, but don't render the picture. That the output never replaces an input is
-checked on each run. Summaries of generated wells are compared with a model that judges each
-hundredth of depth by itself.
+checked on each run. Summaries of generated wells, and each zone's table, are compared with a model
+that judges each hundredth of depth by itself.
 
 A million readings of six curves take about 3 seconds and 800 MB, or 4 seconds and 1 GB with
 100,000 tops.

@@ -7,9 +7,9 @@ import ./first_pass { is_deepest_yet, is_shallowest_yet }
 import ./input { Invalid }
 import ./las
 import ./layers { Layer }
-import ./listing { Entry }
+import ./listing { Entry, lists_all, lists_zone }
 import ./readings { Readings, Row, has_no_null, runs_down }
-import ./summary { Figures, Summary, adds_up }
+import ./summary { Figures, Summary, adds_up, has_true_nets, is_one_row_of }
 import ./survey { Survey }
 import ./tops { Top }
 import ./well { Sample, Well }
@@ -259,7 +259,12 @@ pub fn Study.new(
 
   // Wherever the tops fall, the zones' Net is all of the layers' rock, and only what was logged.
   claim (result.summary is not none) == (wants_summary and tops.size > 0)
-  claim if result.summary is some(shown) { adds_up(shown, result.layers) }
+  claim if result.summary is some(shown) {
+    adds_up(shown, result.layers) and has_true_nets(shown, result.layers)
+  }
+
+  // Until it's narrowed, it shows all of the layers, whole.
+  claim result.only is none and lists_all(result.listed, result.layers)
 
   logged_end = found.rows[found.rows.size - 1].measured
   lost = notes_on_lost_readings(found, config.depth_unit.name)
@@ -316,6 +321,22 @@ pub fn Study.new(
 
 // Shows just the zone with this name. The layers and the notes are still those of the whole well.
 pub fn Study.narrow(edit self, name: Str) {
+  proved require if @summary is some(whole) { has_true_nets(whole, @layers) }
+
+  // Choosing a zone never changes which rock qualifies, or the notes.
+  claim @layers == old @layers and identical(@well, old @well) and @notes == old @notes
+  claim if succeeds {
+    @only is some(chosen) and lists_zone(@listed, @layers, chosen)
+  }
+
+  // The summary keeps the zone's row, whose Net is what the table's rows add up to.
+  claim if succeeds and (old @summary) is some(whole) {
+    @only is some(chosen)
+      and @summary is some(shown)
+      and is_one_row_of(shown, whole, chosen)
+      and shown.total.net.units == @listed.sum(entry => entry.base.units - entry.top.units)
+  }
+
   zone = zones.named(zones.of_well(@well, @tops), name)
   @listed = listing.in_zone(@layers, zone)
   @summary = @summary?.only(zone)

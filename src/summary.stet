@@ -27,6 +27,13 @@ pub spec fn adds_up(summary: Summary, picked: [Layer]) -> Bool {
     and every figures in summary.zones { is_in_proportion(figures) }
 }
 
+// Each zone's Net is just its own part of the layers.
+pub spec fn has_true_nets(summary: Summary, picked: [Layer]) -> Bool {
+  every figures in summary.zones {
+    figures.net.units == covered(picked, figures.zone.top.units, figures.zone.base.units)
+  }
+}
+
 // This is none if nothing was logged.
 pub fn Figures.net_to_gross(self) -> Ratio? {
   Ratio.from_ratio(@net.units, @logged.units, :half_up)
@@ -58,12 +65,7 @@ fn measure(
 
 pub fn Summary.new(well: Well, picked: [Layer], tops: [Top], config: Config) -> Summary {
   proved require is_stacked(picked), are_good(picked, well, config.cutoffs_by_column())
-  claim adds_up(result, picked)
-
-  // Each zone's Net is just its own part of the layers.
-  claim every figures in result.zones {
-    figures.net.units == covered(picked, figures.zone.top.units, figures.zone.base.units)
-  }
+  claim adds_up(result, picked) and has_true_nets(result, picked)
 
   parts = zones.of_well(well, tops)
   whole = Zone { name: total_name, top: parts[0].top, base: parts[parts.size - 1].base }
@@ -76,8 +78,18 @@ pub fn Summary.new(well: Well, picked: [Layer], tops: [Top], config: Config) -> 
   Summary { zones: rows, total: measure(whole, well, logged, picked, steps, config) }
 }
 
-// The zone's own row, and a total with the same figures.
+// `part` has the zone's row just as it is in `whole`, and a total with the same figures.
+pub spec fn is_one_row_of(part: Summary, whole: Summary, zone: Zone) -> Bool {
+  part.zones.size == 1
+    and part.zones[0].zone == zone
+    and (any row in whole.zones { identical(row, part.zones[0]) })
+    and (part.total.zone.top, part.total.zone.base) == (zone.top, zone.base)
+    and identical(Figures { ..part.total, zone }, part.zones[0])
+}
+
 pub fn Summary.only(self, zone: Zone) -> Summary {
+  claim is_one_row_of(result, self, zone)
+
   row = @zones.first_where(figures => figures.zone == zone)
     else panic("it's one of the well's zones")
   Summary { zones: [row], total: Figures { ..row, zone: Zone { ..zone, name: total_name } } }

@@ -66,6 +66,7 @@ pub fn Zone.among(self, layers: [Layer]) -> [Layer] {
 // The samples whose rounded depths are in this zone, or on its top or base.
 pub fn Zone.samples_of(self, well: Well) -> [Sample] {
   from well
+  claim result == well.samples.filter(sample => @top <= rounded(sample.vertical) <= @base)
 
   first = well.samples.partition_point(sample => rounded(sample.vertical) < @top)
   end = well.samples.partition_point(sample => rounded(sample.vertical) <= @base)
