@@ -283,6 +283,13 @@ pub fn Study.new(
     stretch_is_good_throughout(logged, cutoffs, layer.first, layer.last)
   }
 
+  // The same, by the config's own cutoffs. Without this step, the proof needs a long search.
+  prove every a in 0..rows.size {
+    every b in a..rows.size {
+      if is_good_between(logged, cutoffs, a, b) { is_good_rock(rows, config, max_gap, a, b) }
+    }
+  }
+
   prove every first in 0..rows.size {
     every last in first..rows.size {
       if deserves_flag(rows, depths, config, max_gap, first, last) {
