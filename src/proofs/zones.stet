@@ -57,6 +57,8 @@ pub proof fn nested_covers_less(inner: [Layer], outer: [Layer], top: Int, base: 
     (above, last) = (inner[..inner.size - 1], inner[inner.size - 1])
     cut = min(max(last.top.units, top), base)
     nested_covers_less(above, outer, top, cut)
+
+    // Below the last inner layer's top, the others add nothing.
     prove covered(above, cut, base) == 0
   }
 }
