@@ -130,26 +130,35 @@ if it's strictly between the shallowest and the deepest of those before it, and 
   140 may be read as 14.
 
 ## What's proved and what's tested
-The proofs are about runs that finish. They don't rule out a crash, which is only tested for, with
-damaged inputs.
+The proofs cover the calculations. These things around them are only tested:
 
-| | Proved | Only tested |
+- Reading the files and the config, and finding each curve's column.
+- Giving each part of the chart the right readings, curve and scale.
+- All of the output: the printed table and summary, the SVG and its styles, the notes and the
+  refusals.
+- That the program doesn't crash, which is tried with damaged inputs.
+
+A *gap* is a step along the hole that's longer than `max_gap`. Readings are *joined* if a curve may
+run between them. [Where the hole climbs](#where-the-hole-climbs) says which readings *count*.
+
+| | Proved | Also only tested |
 |-|-|-|
-| **Readings** | Those that are accepted run strictly down the hole, and none of `null_values` is taken for a measurement. | Reading the files and the config, finding each curve's column, the default nulls, and a LAS file's own `NULL` and depth unit. |
-| **Depths** | Each reading keeps its own values, at the vertical depth that the survey's conversion gives it. It's left out, and tallied, just if it's strictly between two earlier ones. Neighbors in depth are joined just if they're neighbors along the hole too, and their step is within `max_gap`. | The conversion itself, against a walk along the hole. The order of readings at one depth, the default `max_gap`, and the notes. |
-| **Layers** | Every reading along a layer's part of the hole, left out or not, has each measurement with a cutoff, within its limits. A layer never crosses a gap, and its printed thickness is never below the minimum. (Rounding can add almost 0.01 to the true one.) An unbroken run of such readings that's thick enough is inside one layer, if each is the deepest so far or each is the shallowest. So is any thick enough run of neighbors in depth with good, unbroken hole between each and the next. No layers overlap, and the total is exactly the sum of their thicknesses. | Printing them in the table, and drawing their flags and labels. |
-| **Zones** | Zones follow on from each other, and cover all of the readings that count. Each one's Net is just its part of the layers, and they add up exactly to the layers' total, wherever the tops fall. In every row, Net is at most Logged, and Logged is at most Gross. | Reading the tops, which name and depth each zone gets, Logged's exact value, N/G, printing the summary, and drawing it, the tops and the names. |
-| **One zone** | Choosing it changes no layer and no note. Each layer with rock in the zone is listed once, in order, with its own number and just its part in the zone, and nothing else is listed. Those parts add up exactly to the zone's Net. Its row of the summary is unchanged, and Total has the same figures. The readings that are picked for it are just the counted ones whose rounded depths are in it. | Finding the zone by its name, the MD at a cut, the refusals, printing the table and the summary, and drawing the picked readings, the flags and the heading. |
-| **Means** | The steps that are found are between neighboring counted readings of a layer. One is used only if both of its ends are present, and with the weight of its thickness inside the zone. | That no step is missed, that each mean gets its own curve and zone, the arithmetic and its rounding, and the notes. |
+| **Readings** | They're in order along the hole, with no depth repeated. No value in `null_values` is taken for a measurement. | The default nulls, and a LAS file's own `NULL` and depth unit. |
+| **Depths** | Each reading keeps its own values, at the vertical depth that's worked out for it. It's left out just if it's strictly between two earlier ones in depth. Neighbors in depth are joined just if they're also neighbors along the hole, with no gap. | Working out vertical depth from the survey, the order of readings at one depth, and the default `max_gap`. |
+| **Layers** | At every reading along a layer, even one that's left out, each measurement with a cutoff is present and passes. No layer crosses a gap, overlaps another, or has a printed thickness below the minimum, though rounding can add almost 0.01. The total is exactly the sum of the thicknesses. An unbroken run of good readings that's thick enough is all in one layer, if each of them is the deepest so far, or each is the shallowest. So is a thick enough run of neighbors in depth, if the hole is good and has no gap between each and the next. | Nothing more. |
+| **Zones** | Each zone starts where the one above ends, and together they cover all of the readings that count. A zone's Net is exactly its part of the layers, and the Nets add up to the layers' total. In every row, Net is at most Logged, and Logged is at most Gross. | Which name and depths each zone gets, Logged's exact value, and N/G. |
+| **One zone** | `--only` changes no layer and no note. It lists just the layers with rock in the zone, once each and in order, with their own numbers and their parts in the zone. Those parts add up exactly to the zone's Net. The zone's summary row is unchanged, and Total repeats its figures. The readings picked for its chart are just those that count and whose rounded depths are in it. | Finding the zone by its name, and the MD at a cut. |
+| **Means** | A step between two readings is used only if both values are present, and its weight is its thickness inside the zone. | That a mean is of the right curve and zone, and takes in all of the net rock, once, and no other rock. The arithmetic and its rounding. |
 | **The depth axis** | It covers the depths that it's given, and is true to its scale to a hundredth of a pixel. | The lengths of a meter and a foot, the grid, and the TVD and MD labels. |
-| **Curves** | A curve has a point just for each value that's present and can be placed, at that reading's depth. Each piece is inside its track, and on the line between two joined readings, to a hundredth of a pixel. No piece of that line is left out, and only one that's on scale gets the on-scale class. | Placing a value on its scale, dots and arrows, headers and cutoff marks, writing the pieces into the SVG, and how the style sheet draws each class. |
-| **Shading** | An area spans only joined readings where both curves are present. It reaches a reading only if they've crossed there, and otherwise narrows to a point. | That it's between the curves that the config names, where that point is, that no crossing is missed, wrapping the areas, and writing them into the SVG. |
+| **Curves** | Each value that's present has a point at its reading's depth, unless it's shown as an arrow, and a missing one has none. A curve is the whole of the line between joined points, and nothing else, to a hundredth of a pixel. It stays inside its track, and only a part that's on scale is marked as on scale. | Where a value falls across its scale, dots, arrows, headers and cutoff marks. |
+| **Shading** | It spans only joined readings where both curves are present. It has width at a reading only if the curves have crossed there, and otherwise narrows to a point. | Where that point is, that no crossing is missed, and how shading wraps. |
 
-Tests chart generated wells, both straight and winding, and read the SVG back as a person would. They find each curve, shaded
-area and flag by the printed depth labels and scale ends, and compare it with the readings. They
-read the style sheet, but don't render the picture. That the output never replaces an input is
-checked on each run. Summaries of generated wells, and each zone's table, are compared with a model
-that judges each hundredth of depth by itself.
+Tests chart generated wells, both straight and winding, and read the SVG back as a person would.
+They find each curve, shaded area and flag by the printed depth labels and scale ends, and compare
+it with the readings. They read the style sheet, but don't render the picture. Vertical depths are
+compared with a walk along the hole. Summaries of generated wells, and each zone's table, are
+compared with a model that judges each hundredth of depth by itself. That the output never replaces
+an input is checked on each run.
 
 A million readings of six curves take about 3 seconds and 800 MB, or 4 seconds and 1 GB with
 100,000 tops.
