@@ -62,3 +62,62 @@ Each of these is as the tickets or the documents have it, but could hurt a user.
 The limits that the owner has already settled are as README.md gives them: sparse or mixed sampling,
 a cutoff in the wrong unit, and a CSV that was cut short. That last one holds for the survey too,
 where a last inclination of 60 that's cut to 6 moves the depths with no note.
+
+## 2027-01-09, a second look at the same code
+There are three more small bugs. The two that give a wrong table need a slip in a LAS header. No
+panic was found, and no wrong layer or depth from well-formed files. The bugs and questions above
+are still open.
+
+### What was tried
+- 1,500 generated charts with linear, log and reversed scales, in meters and feet, wrapping up to
+  nine times. At 112,000 points on curves and 54,000 in or out of shading, all agreed with a model.
+- 600 wells as both CSV and LAS (1.2 or 2.0, wrapped or not, logged up or down). Their charts,
+  summaries and notes were the same. 1,500 extreme surveys agreed with a vector model to the printed
+  hundredth, or were refused for reversing.
+- 46 charts measured in Chromium for text that overlaps or is cut off, at scales from 1:1 to 1:20,000.
+  A level hole and a million wrapped readings were looked at there too.
+- About 70 odd configs, command lines, LAS headers and CSV cells, and each output fed back in.
+- A write that fails partway, and six runs saving to one file at once. The file was always whole.
+- Hundreds of `averages`. With three readings, 200 take 0.4 seconds, 400 take 5 and 800 take 76. That
+  isn't listed as a bug, since no team is likely to average so many.
+
+### Bugs, worst first
+The survey, config, readings and tops are those of the review above, unless a case says otherwise.
+
+1. **A LAS file in feet is read as meters, with no note, if there's a space before the unit.**
+   - Input: `~V` / `VERS. 2.0 :` / `~W` / `STRT. FT 100 :` / `STOP. FT 200 :` / `~C` / `DEPT. FT :` /
+     `GR.API :` / `~A` / `100 30` / `101 30` / `102 30`, and `--table`.
+   - Right: exit 1, as without the spaces. They break the LAS standard, but the file says feet three
+     times, and README.md says "A LAS file in another unit is refused."
+   - Seen: exit 0, and a layer of 2.00 m at 100 m, for 2 ft of rock at 100 ft. Nor is there a note
+     that the readings end at 102, when `STOP` is 200.
+2. **A LAS `NULL` line that lacks its dot is ignored if the number has one, so a layer crosses
+   missing data.**
+   - Input: `~V` / `VERS. 2.0 :` / `~W` / `NULL -99.25 : Null value` / `~C` / `DEPT.M :` / `GR.API :` /
+     `~A` / `100 30` / `101 -99.25` / `102 30`, and `--table`.
+   - Right: no layer, as with `NULL. -99.25`, or else exit 1, as with `NULL -99`. By SPEC.md, a layer
+     needs every measurement to be present, and the file says that this one isn't.
+   - Seen: exit 0, a layer of 2.00 m, and no note. This only matters for a null that isn't also in
+     `null_values`.
+3. **A long curve name is printed over the ends of its scale, so the track can't be read.**
+   - Input: `MD,Neutron Porosity` / `100,0.2` / `101,0.3`, a cutoff on that curve, and a track with
+     `{"curve": "Neutron Porosity", "left": 0.45, "right": -0.15, "unit": "decimal fraction"}`.
+   - Right: the name, 0.45 and -0.15 can all be read. A linear track has no other numbers, so nothing
+     else tells a reader the curve's values, or that its scale runs backward.
+   - Seen: in Chromium, the bold name covers both numbers. It starts at about 25 characters, counting
+     the unit. `ACOUSTIC_IMPEDANCE (kPa.s/m)` covers the ends 4000 and 14000 too.
+
+### For the owner to decide
+1. **A LAS file that's indexed by vertical depth is converted a second time.** With the curves
+   `DEPTH.M : TVD` / `MD.M : measured` / `GR.API :`, the rows `100 200 30` / `101 202 30` /
+   `102 204 30` and a hole at 60 degrees, the layer is 50.00 to 51.00, and not 100.00 to 102.00. The
+   first curve is the depth, as the ticket asked. Should a later `MD` that disagrees get a note?
+2. **Ditto marks in a column that isn't read can swallow rows.** A lone `"` on two rows is one quoted
+   cell in CSV. The tops `NAME,MD,BY` / `A,100,JS` / `B,100.5,"` / `C,101,"` / `D,101.5,AB` lose C, and
+   B gets its rock. A survey loses a station in the same way. Neither gets a note.
+3. **A tops file's `WELL` column is ignored.** `WELL,NAME,MD` / `X,A,100` / `Y,B,101` gives this well
+   the tops of both, with no note. A file for a whole field is refused only if a name repeats.
+4. **A Windows-1252 file, as Excel saves, loses its curly quotes and dashes.** NOTES.md reads it as
+   Latin-1, so the top `Smith’s Sand` gets a control character, and `--only` with that name is refused.
+5. **A LAS 1.2 file with its name where 2.0 puts it is titled `WELL`.** With `VERS. 1.2 :` and
+   `WELL. Tern 7 : WELL`, that's also the Well in the summary, so such wells can't be told apart.
