@@ -595,6 +595,41 @@ test "a LAS file is read if its NULL is NaN" with scenarios {
   })
 }
 
+// A LAS file with these lines in its ~W and ~C sections. Its first line of ~W is line 4.
+fn las_with(well: Str, curves: Str, rows: Str = "100 30\n101 30\n102 30") -> Text {
+  "~V\nVERS. 2.0 :\n~W\n{well}\n~C\n{curves}\nGR.API :\n~A\n{rows}\n"
+}
+
+fn refused_log(message: Str) -> CommandResult {
+  CommandResult { exit_code: 1, stderr: "welllog: log: {message}\n" }
+}
+
+test "a LAS file in feet isn't read as meters if there's a space before its unit" with scenarios {
+  with_tool(() => {
+    expect pick_sand(las_with("STRT. FT 100 :\nSTOP. FT 102 :", "DEPT. FT :"), vertical)
+      == refused_log(`the depths are in FT, but depth_unit is "m"`)
+  })
+}
+
+test "a STOP with its unit after its number still shows that a LAS file is cut short"
+    with scenarios {
+  with_tool(() => {
+    range = "STRT. 100 FT :\nSTOP. 200 FT :\nSTEP. variable :"
+    write_file("log", las_with(range, "DEPT.   00 001 00 00 : Depth"))
+    write_file("survey", vertical)
+    write_file("team", `{"cutoffs": [{"curve": "GR", "max": 60}], "depth_unit": "ft"}`)
+    expect run_command(inputs) == CommandResult {
+      stdout: """
+        Layer  Top MD  Base MD  Top TVD  Base TVD  Thickness (ft)
+            1  100.00   102.00   100.00    102.00            2.00
+        Total                                                2.00
+
+        """,
+      stderr: "welllog: note: The log's header says that it reaches 200 ft, but its readings stop at 102 ft. Some may be lost.\n",
+    }
+  })
+}
+
 const two_sands = """
   MD,GR,PHI
   100,30,0.10
