@@ -1,5 +1,7 @@
+import ./config
 import ./depth { Depth, Distance }
 import ./readings { Row }
+import ./study
 
 const sample = """
   # Exported for the tests
@@ -134,4 +136,77 @@ test "a NULL that's any way of writing a missing value adds no null, and takes n
 test "a NULL that can't be read is refused" {
   line = each("NULL. none :", "NULL. -1,5 :", "NULL.-1.5 :", "NULL.9999:")
   expect refusal(sample.replace("NULL.   -1.5  :", line)).starts_with("line 7: NULL is ")
+}
+
+table Spelling | word: Text | unit: Text {
+  m            | "M"        | "m"
+  metres       | "metres"   | "m"
+  f            | "f"        | "ft"
+  ft           | "FT"       | "ft"
+  feet         | "Feet"     | "ft"
+}
+
+// Words that look like a unit in some way, but aren't one.
+table Filler | word: Text {
+  nothing    | ""
+  code       | "MD"
+  longer     | "FTP"
+  unknown    | "yd"
+}
+
+// A line that's about depth. `before` and `after` are beside its number, and `described` is after
+// its colon.
+data DepthLine {
+  at_dot: Spelling?,
+  before: Spelling?,
+  after: Spelling?,
+  filler: Filler,
+  described: Spelling?,
+  is_tight: Bool,
+}
+
+fn DepthLine.written(self, name: Str, number: Str) -> Text {
+  [at_dot, before, after, described] = [@at_dot, @before, @after, @described].map(
+    spelling => spelling?.word else ""
+  ) else panic("there are four")
+  value = "{before}\t{number} {@filler.word} {after}"
+  "{name}.{at_dot} {value}{if @is_tight { "" } else { " " }}: in {described} : as logged"
+}
+
+fn DepthLine.stated(self) -> List<Spelling> {
+  if @at_dot is some(spelling) { [spelling] } else { [@before, @after].filter_map(each => each) }
+}
+
+fn read_for_team(text: Str, unit: Str) -> Readings {
+  team = "\{\"cutoffs\": [\{\"curve\": \"GR\"}], \"depth_unit\": \"{unit}\"}"
+  study.read_readings(text, config.read(team))
+}
+
+test "wherever a line about depth states a unit, the file is read just if that's the team's" (
+  line: DepthLine,
+) {
+  for name in ["STRT", "stop", "STEP", "DEPT", "GR", "ELEV"] {
+    lines = ["STRT", "stop", "STEP", "ELEV", "DEPT", "GR"].map(other => {
+      if other == name { line.written(name, "7.5") } else { "{other}. :" }
+    })
+
+    text = "~W\n{lines[..4].join("\n")}\n~C\n{lines[4..].join("\n")}\n~A\n1 30"
+    for unit in ["m", "ft"] {
+      if name is "GR" | "ELEV" or line.stated().all(spelling => spelling.unit == unit) {
+        expect read_for_team(text, unit).rows == [Row { measured: 1, values: [30.0] }]
+      } else {
+        expect read_for_team(text, unit) fails Invalid { .. }
+      }
+    }
+  }
+}
+
+test "a STRT or STOP with a unit beside its number still says how far the log reaches" (
+  line: DepthLine,
+) {
+  loose = DepthLine { ..line, at_dot: none }
+  if loose.stated().is_empty() { return }
+  ends = "{loose.written("STRT", "-7.5")}\n{loose.written("STOP", "20")}"
+  text = "~W\n{ends}\n{loose.written("STEP", "1")}\n~C\nDEPT. :\n~A\n1"
+  expect read(text, [], []).stated_ends == [-7.5, 20]
 }
