@@ -24,6 +24,8 @@
 11. Choosing a zone never changes which rock qualifies. Rule 2 is about whole layers, before
     `--only` shows a zone's part of them.
 12. A zone's row in the summary is the same with and without `--only`.
+13. A depth unit that a LAS header states, at a line's dot or before its colon, is obeyed, or the
+    file is refused.
 
 ## Other rules
 - Depths are read to four decimal places, and must be within 100,000 of the surface.
@@ -41,8 +43,9 @@
   Otherwise it's missing, and the file is refused.
 - A LAS `NULL` whose number touches the dot, as in `NULL.9999 :`, is refused, and not taken for blank.
 - A line of an input that isn't UTF-8 is read as Latin-1.
-- A LAS file's depth unit may be on its depth curve, `STRT`, `STOP` or `STEP`, and each that's given
-  must be the team's.
+- Each depth unit that a LAS file gives must be the team's, even if one line has two. A word after a
+  line's first colon is never a unit.
+- A `STRT` or `STOP` whose unit isn't at its dot gives a depth if it has just one number.
 - A LAS file seems cut short if its `STRT` or `STOP` is over half the median step beyond its
   readings. It's still read, since people also trim files by hand.
 - A survey that starts below depth zero is tied to a vertical hole at zero. Past either end of a

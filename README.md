@@ -18,6 +18,9 @@ input, 2 for a wrong command line or a file that can't be read, and 3 if the out
 those names. Otherwise, only one column may have one. A blank, `NaN` or a null value is a missing
 measurement.
 
+A LAS file's depth curve, `STRT`, `STOP` and `STEP` may each give the depth unit. If there's none at
+the dot, a word before the colon that spells meters or feet is the unit, as in `STRT. 100 FT :`.
+
 **The survey** is CSV with the columns `MD`, `INC` and `AZI`, in the readings' depth unit and in
 degrees. Without `AZI`, the hole keeps one bearing, and a note says so unless every inclination is
 zero. Depths are converted by minimum curvature.

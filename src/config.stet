@@ -10,6 +10,8 @@ pub table DepthUnit | micrometers: Int | spellings: List<Text> {
   ft                | 304_800          | ["f", "ft", "foot", "feet"]
 }
 
+pub fn DepthUnit.is_spelled(self, word: Str) -> Bool { @spellings.has(word.lower_ascii()) }
+
 pub data NamedCutoff { curve: Text, min: F64?, max: F64? }
   where not (min is some(low) and max is some(high) and low > high), "has a min above its max"
 

@@ -1,10 +1,14 @@
 // Reads the Log ASCII Standard, versions 1.2 and 2.0, with or without wrapped rows.
+import ./config { DepthUnit }
 import ./depth
 import ./input { Invalid, at_line }
 import ./readings { Collector, Readings, has_no_null, runs_down }
 
 // A header line has the form `NAME.UNIT  VALUE : DESCRIPTION`.
 data Field { name: Str, unit: Str, value: Str, description: Str }
+
+// `depth_units` has the units that it states, should it turn out to be the depth.
+data Curve { name: Text, unit: Text, depth_units: List<Text> }
 
 data Header {
   is_version_1: Bool = false,
@@ -13,8 +17,7 @@ data Header {
   well_name: Text = "",
   depth_units: List<Text> = [],
   ends: List<F64> = [],
-  curves: List<Text> = [],
-  units: List<Text> = [],
+  curves: List<Curve> = [],
 }
 
 fn is_skipped(line: Str) -> Bool { line.is_blank() or line.trim_start().starts_with("#") }
@@ -43,13 +46,28 @@ fn read_field(line: Str) -> Field? {
   }
 }
 
+// A line about depth has no colon in its value, so its first colon starts its description.
+fn Field.words(self) -> List<Str> { @value.cut(':').0.words().list() }
+
+// With no unit at the dot, one may have strayed into the value, as in `STRT. FT 100 :`.
+fn Field.depth_units(self) -> List<Text> {
+  if not @unit.is_empty() { return [@unit] }
+  @words().filter(word => DepthUnit.all.any(unit => unit.is_spelled(word))).map(word => Text(word))
+}
+
+// The number on a STRT or STOP line, which may have a stray unit beside it.
+fn Field.depth(self) -> F64? {
+  if not @unit.is_empty() or @depth_units().is_empty() { return @value.to_float() }
+  [number] = @words().filter_map(word => word.to_float()) else return none
+  number
+}
+
 fn Header.add_line(edit self, section: u8, text: Str, line: Int) {
   if section is not ('v' | 'w' | 'c') { return }
   field = read_field(text) else fail at_line(line, "expected NAME.UNIT VALUE : DESCRIPTION")
   name = field.name.upper_ascii()
   if section == 'c' {
-    @curves.push(field.name)
-    @units.push(field.unit)
+    @curves.push(Curve { name: field.name, unit: field.unit, depth_units: field.depth_units() })
   } else if name == "VERS" {
     version = input.read_number(field.value, "VERS", line)
     if version >= 3.0 { fail at_line(line, "only LAS 1.2 and 2.0 can be read") }
@@ -61,17 +79,20 @@ fn Header.add_line(edit self, section: u8, text: Str, line: Int) {
     if input.is_missing(field.value) and field.unit.to_float() is none { return }
     @null_value = input.read_number(field.value, "NULL", line)
   } else if name is "STRT" | "STOP" | "STEP" {
-    @depth_units.push(field.unit)
-    if name != "STEP" and field.value.to_float() is some(end) { @ends.push(end) }
+    @depth_units.append(field.depth_units())
+    if name != "STEP" and field.depth() is some(end) { @ends.push(end) }
   } else if name == "WELL" {
     @well_name = if @is_version_1 { field.description } else { field.value }
   }
 }
 
+fn Header.names(self) -> List<Text> { @curves.map(curve => curve.name) }
+
 // The standard puts the depth first, so a later curve with such a name is just another curve.
 fn Header.depth_column(self) -> Size {
-  input.find_column(@curves.first_items(1), input.depth_names)
-    else input.require_column(@curves, input.depth_names)
+  names = @names()
+  input.find_column(names.first_items(1), input.depth_names)
+    else input.require_column(names, input.depth_names)
 }
 
 // Returns the header, and the index of the line after ~A.
@@ -99,7 +120,7 @@ pub fn read(text: Str, curves: [Text], null_values: [F64]) -> Readings {
   var nulls = copy null_values
   if header.null_value is some(value) { nulls.push(value) }
 
-  var collector = Collector(header.curves, header.depth_column(), curves, nulls)
+  var collector = Collector(header.names(), header.depth_column(), curves, nulls)
   var cells = List<Text>()
   width = header.curves.size
   for index in start..lines.size {
@@ -118,8 +139,8 @@ pub fn read(text: Str, curves: [Text], null_values: [F64]) -> Readings {
   }
 
   if not cells.is_empty() { fail Invalid { message: "the last row is incomplete" } }
-  units = collector.columns.map(column => header.units[column])
-  depth_units = header.depth_units + [header.units[collector.depth_column]]
+  units = collector.columns.map(column => header.curves[column].unit)
+  depth_units = header.depth_units + header.curves[collector.depth_column].depth_units
   stated_ends =
     header.ends.filter(end => not nulls.has(end)).filter_map(end => depth.from_float(end))
   Readings {

@@ -8,7 +8,7 @@ pub data Row { measured: Depth, values: List<F64?> }
 pub data Readings {
   rows: List<Row>,                // from the top of the hole down
   units: List<Text>,              // one for each curve, and blank if the file doesn't say
-  depth_units: List<Text> = [],   // from each line that can give one, and blank if it doesn't
+  depth_units: List<Text> = [],   // each one that the header states
   stated_ends: List<Depth> = [],  // where the header says that the log starts and stops
   well_name: Text = "",
 }

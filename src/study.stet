@@ -44,7 +44,7 @@ pub fn read_readings(text: Str, config: Config) -> Readings {
 }
 
 fn check_depth_unit(written: Str, expected: DepthUnit) {
-  if written.is_empty() or expected.spellings.has(written.lower_ascii()) { return }
+  if expected.is_spelled(written) { return }
   fail Invalid { message: "the depths are in {written}, but depth_unit is \"{expected.name}\"" }
 }
 
