@@ -630,6 +630,23 @@ test "a STOP with its unit after its number still shows that a LAS file is cut s
   })
 }
 
+const null_between = "100 30\n101 -99.25\n102 30"
+
+test "a LAS file is refused if its NULL lacks its dot" with scenarios {
+  with_tool(() => {
+    expect pick_sand(las_with("NULL -99.25 : Null value", "DEPT.M :", null_between), vertical)
+      == refused_log("line 4: expected a dot after NULL")
+  })
+}
+
+test "a LAS file is refused if its NULL has its number after the colon" with scenarios {
+  with_tool(() => {
+    log = las_with("WELL. Tern 7 :\nNULL. : -99.25", "DEPT.M :", null_between)
+    expect pick_sand(log, vertical)
+      == refused_log("line 5: NULL is blank, and its number is after the colon")
+  })
+}
+
 const two_sands = """
   MD,GR,PHI
   100,30,0.10
