@@ -210,3 +210,63 @@ test "a STRT or STOP with a unit beside its number still says how far the log re
   text = "~W\n{ends}\n{loose.written("STEP", "1")}\n~C\nDEPT. :\n~A\n1"
   expect read(text, [], []).stated_ends == [-7.5, 20]
 }
+
+// What may be typed after a name, in place of its dot or before it.
+table Mark | text: Text {
+  space    | " "
+  tab      | "\t"
+  colon    | ":"
+  equals   | "="
+}
+
+type Marks = List<Mark> where it.size <= 4
+
+fn typed(marks: Marks) -> Text { marks.map(mark => mark.text).join("") }
+
+test "however a NULL's number is set off, it's never a measurement" (marks: Marks) {
+  null = each("-99.25", "-99", "9999.25")
+  for middle in ["", ".", ". ", ". : ", ".: ", ". :"] {
+    for ending in ["", " ", " : Null value", " : Null value."] {
+      line = "NULL{typed(marks)}{middle}{null}{ending}"
+      found = read("~W\n{line}\n~C\nDEPT. :\nGR. :\n~A\n1 {null}", ["GR"], []) catch e {
+        expect e.message.starts_with("line 2: ")
+        continue
+      }
+
+      expect found.rows[0].values == [none]
+    }
+  }
+}
+
+fn with_line(line: Str) -> Text { sample.replace(" WELL.", "{line}\n WELL.") }
+
+test "a NULL, STRT, STOP or STEP is read just if its dot comes next, spaces aside" (marks: Marks) {
+  for name in ["NULL", "STRT", " stop", "Step"] {
+    dotted = refusal(with_line("{name}{typed(marks)}. -1.5 :"))
+    expect if typed(marks).is_blank() {
+      dotted == "accepted"
+    } else {
+      dotted.starts_with("line 8: ")
+    }
+
+    for rest in ["-1.5 :", "1.5 :", " 15 : As logged.", " FT. 15 :", " -15 :"] {
+      expect refusal(with_line("{name}{typed(marks)}{rest}")).starts_with("line 8: expected ")
+    }
+  }
+}
+
+test "other lines are let be, even if they begin like one that needs its dot" {
+  line = each(
+    "NULLS. 45.5 :",
+    "STOP_DATE 2020.01 :",
+    "STEP2.FT 0.5 :",
+    "STEP2 .FT 0.5 :",
+    "NULL2. 45.5 :",
+    "STRT-X.FT 1 :",
+    "ELEV 12.5 :",
+    "NULL. : 45.5 is real",
+    "NULL. NaN : 45.5",
+    "NULL. -1.5 : 45.5",
+  )
+  expect read_both(with_line(line)) == read_both(sample)
+}
