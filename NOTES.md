@@ -5,6 +5,9 @@
   row as in the whole well's table, and Total to be the zone's Net. For such a layer, the rows then
   wouldn't add up to Total, against rule 3 and SPEC.md. So today its row keeps its number, but gives
   just its part in the zone, even if that's thinner than the minimum. The chart flags that part.
+- Should a blank LAS `NULL` be refused if it has a number anywhere on its line? Today
+  `NULL. : -99.25 (null)` and `NULL.=-99.25 :` are taken for blank, so a layer can cross that null
+  unless it's in `null_values`. The owner asked to refuse only a description that's just a number.
 
 ## Rules that must always hold
 1. A layer is flagged only where every measurement with a cutoff is present and passes, at every
@@ -24,8 +27,8 @@
 11. Choosing a zone never changes which rock qualifies. Rule 2 is about whole layers, before
     `--only` shows a zone's part of them.
 12. A zone's row in the summary is the same with and without `--only`.
-13. A depth unit that a LAS header states, at a line's dot or before its colon, is obeyed, or the
-    file is refused.
+13. A null or a depth unit that a LAS header states, in one of the ways that README.md gives, is
+    obeyed, or the file is refused.
 
 ## Other rules
 - Depths are read to four decimal places, and must be within 100,000 of the surface.
@@ -42,6 +45,8 @@
 - A depth that equals a null value is real if it isn't negative and is in step with the others.
   Otherwise it's missing, and the file is refused.
 - A LAS `NULL` whose number touches the dot, as in `NULL.9999 :`, is refused, and not taken for blank.
+- A LAS line with a longer name, such as `STEP2`, `STOP_DATE` or `STRT-X`, isn't refused for lacking
+  a dot after `STEP`, `STOP` or `STRT`. `NULL-99.25` and `STOP DATE.` are.
 - A line of an input that isn't UTF-8 is read as Latin-1.
 - Each depth unit that a LAS file gives must be the team's, even if one line has two. A word after a
   line's first colon is never a unit.

@@ -19,7 +19,9 @@ those names. Otherwise, only one column may have one. A blank, `NaN` or a null v
 measurement.
 
 A LAS file's depth curve, `STRT`, `STOP` and `STEP` may each give the depth unit. If there's none at
-the dot, a word before the colon that spells meters or feet is the unit, as in `STRT. 100 FT :`.
+the dot, a word before the colon that spells meters or feet is the unit, as in `STRT. 100 FT :`. A
+`NULL`, `STRT`, `STOP` or `STEP` with no dot after its name is refused, and so is a blank `NULL` with
+just a number after its colon.
 
 **The survey** is CSV with the columns `MD`, `INC` and `AZI`, in the readings' depth unit and in
 degrees. Without `AZI`, the hole keeps one bearing, and a note says so unless every inclination is

@@ -62,9 +62,44 @@ fn Field.depth(self) -> F64? {
   number
 }
 
+const word_ends = ascii_set(" \t:")
+
+// Whether `rest` goes on with a name, as in STEP2, STOP_DATE or STRT-X, but not in NULL9999.25.
+fn continues_name(rest: Str) -> Bool {
+  word = rest.cut_in(word_ends).0
+  if word.to_float() is not none and word.trim_suffix(".").has('.') { return false }
+  match rest.bytes {
+    ['-', next, ..] => next.is_letter()
+    [next, ..] => next.is_letter() or next.is_digit() or next == '_'
+    [] => false
+  }
+}
+
+// Without the dot after one of these names, a later dot would make the line seem to have another.
+fn check_dot(text: Str, line: Int) {
+  upper = text.trim_start().upper_ascii()
+  for name in ["NULL", "STRT", "STOP", "STEP"] {
+    rest = upper.strip_prefix(name) else continue
+    if not rest.trim_start().starts_with(".") and not continues_name(rest) {
+      fail at_line(line, "expected a dot after {name}")
+    }
+  }
+}
+
+fn Field.null_value(self, line: Int) -> F64? {
+  if @value.is_empty() and @description.to_float() is not none {
+    fail at_line(line, "NULL is blank, and its number is after the colon")
+  }
+
+  // In `NULL.9999 :`, the value has run into the unit's place, and only seems to be blank.
+  if input.is_missing(@value) and @unit.to_float() is none { return none }
+  input.read_number(@value, "NULL", line)
+}
+
 fn Header.add_line(edit self, section: u8, text: Str, line: Int) {
   if section is not ('v' | 'w' | 'c') { return }
   field = read_field(text) else fail at_line(line, "expected NAME.UNIT VALUE : DESCRIPTION")
+  if section != 'c' { check_dot(text, line) }
   name = field.name.upper_ascii()
   if section == 'c' {
     @curves.push(Curve { name: field.name, unit: field.unit, depth_units: field.depth_units() })
@@ -75,9 +110,7 @@ fn Header.add_line(edit self, section: u8, text: Str, line: Int) {
   } else if name == "WRAP" {
     @is_wrapped = field.value.equals_no_case_ascii("YES")
   } else if name == "NULL" {
-    // In `NULL.9999 :`, the value has run into the unit's place, and only seems to be blank.
-    if input.is_missing(field.value) and field.unit.to_float() is none { return }
-    @null_value = input.read_number(field.value, "NULL", line)
+    if field.null_value(line) is some(value) { @null_value = value }
   } else if name is "STRT" | "STOP" | "STEP" {
     @depth_units.append(field.depth_units())
     if name != "STEP" and field.depth() is some(end) { @ends.push(end) }
