@@ -647,6 +647,29 @@ test "a LAS file is refused if its NULL has its number after the colon" with sce
   })
 }
 
+const slanted = "MD,INC,AZI\n0,60,10\n500,60,10\n"
+
+test "a LAS file whose DEPTH is vertical is read by its MD" with scenarios {
+  with_tool(() => {
+    log = las_with("", "DEPTH.M : TVD\nMD.M : measured", "100 200 30\n101 202 30\n102 204 30")
+    expect pick_sand(log, slanted) == CommandResult {
+      stdout: """
+        Layer  Top MD  Base MD  Top TVD  Base TVD  Thickness (m)
+            1  200.00   204.00   100.00    102.00           2.00
+        Total                                               2.00
+
+        """,
+    }
+  })
+}
+
+test "a LAS file is refused if its only depths are vertical" with scenarios {
+  with_tool(() => {
+    expect pick_sand(las_with("", "DEPT.M : True Vertical Depth"), slanted)
+      == refused_log("the depths in DEPT are vertical, and no curve gives distance along the hole")
+  })
+}
+
 const two_sands = """
   MD,GR,PHI
   100,30,0.10
