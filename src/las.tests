@@ -270,3 +270,59 @@ test "other lines are let be, even if they begin like one that needs its dot" {
   )
   expect read_both(with_line(line)) == read_both(sample)
 }
+
+table Description | text: Text                       | says_vertical: Bool {
+  blank           | ""                               | false
+  measured        | "Measured depth"                 | false
+  upright         | "Depth in a vertical hole"       | false
+  short           | "tvd"                            | true
+  subsea          | "1 Depth (TVDSS)"                | true
+  long            | "True VERTICAL Depth"            | true
+  with_colon      | "Vertical depth: from the floor" | true
+}
+
+table Mnemonic | word: Text {
+  dept         | "DEPT"
+  depth        | "Depth"
+  md           | "MD"
+  other        | "TIME"
+}
+
+data Column { mnemonic: Mnemonic, description: Description }
+type Columns = List<Column> where 1 <= it.size <= 4
+
+fn Column.is_vertical(self) -> Bool { @mnemonic is :dept | :depth and @description.says_vertical }
+
+// Each column's value is its own position, and its unit is named after that.
+fn with_columns(names: [Text], columns: Columns) -> Text {
+  lines = List.filled_by(names.size, at => "{names[at]}.U{at} : {columns[at].description.text}")
+  "~C\n{lines.join("\n")}\n~A\n{List.filled_by(names.size, at => "{at}").join(" ")}"
+}
+
+fn reading_of(text: Str) -> Readings? {
+  read(text, [], []) catch _ { none }
+}
+
+test "a curve that's described as vertical depth is never the depth, any more than one named TVD" (
+  columns: Columns,
+) {
+  text = with_columns(columns.map(column => column.mnemonic.word), columns)
+  renamed: List<Text> =
+    columns.map(column => if column.is_vertical() { "TVD" } else { column.mnemonic.word })
+  expect reading_of(text) == reading_of(with_columns(renamed, columns))
+
+  has_measured = columns.any(column => column.mnemonic != :other and not column.is_vertical())
+  found = read(text, [], []) catch e {
+    expect e.message.contains("vertical")
+      == (not has_measured and columns.any(column => column.is_vertical()))
+    return
+  }
+
+  at = F64(found.rows[0].measured).to_int() else panic("it's a column's position")
+  expect not columns[at].is_vertical() and found.depth_units == ["U{at}"]
+}
+
+test "a curve of vertical depths can still be asked for by its own name" {
+  found = read("~C\nDEPTH.M : TVD\nMD.M :\n~A\n100 200", ["DEPTH"], [])
+  expect found.rows == [Row { measured: 200, values: [100.0] }]
+}
