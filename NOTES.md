@@ -50,6 +50,8 @@
 - A line of an input that isn't UTF-8 is read as Latin-1.
 - Each depth unit that a LAS file gives must be the team's, even if one line has two. A word after a
   line's first colon is never a unit.
+- A `DEPT` or `DEPTH` is vertical by all that follows its line's first colon, even "not TVD". The
+  config can still name it. `STRT` and `STOP` are compared with the curve that's used as the depth.
 - A `STRT` or `STOP` whose unit isn't at its dot gives a depth if it has just one number.
 - A LAS file seems cut short if its `STRT` or `STOP` is over half the median step beyond its
   readings. It's still read, since people also trim files by hand.

@@ -18,6 +18,9 @@ input, 2 for a wrong command line or a file that can't be read, and 3 if the out
 those names. Otherwise, only one column may have one. A blank, `NaN` or a null value is a missing
 measurement.
 
+A LAS curve named `DEPT` or `DEPTH` isn't distance along the hole if its description contains "TVD"
+or "vertical depth", in any case. If that leaves no depth, the file is refused.
+
 A LAS file's depth curve, `STRT`, `STOP` and `STEP` may each give the depth unit. If there's none at
 the dot, a word before the colon that spells meters or feet is the unit, as in `STRT. 100 FT :`. A
 `NULL`, `STRT`, `STOP` or `STEP` with no dot after its name is refused, and so is a blank `NULL` with
@@ -131,6 +134,9 @@ if it's strictly between the shallowest and the deepest of those before it, and 
   unit or null.
 - Set `max_gap` for a file with mixed or very sparse sampling. By default, the coarser part of a
   mixed file can be all gaps, and three readings that are 500 m apart make one layer.
+- A file by vertical depth is recognized only by the LAS descriptions under [Inputs](#inputs). Any
+  other that calls its depths `MD`, `DEPT` or `DEPTH`, such as a CSV, has them converted a second
+  time, with no note.
 - A CSV that was cut short isn't noticed, nor is a LAS file that was cut inside its last value, so
   140 may be read as 14.
 

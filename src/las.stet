@@ -8,7 +8,7 @@ import ./readings { Collector, Readings, has_no_null, runs_down }
 data Field { name: Str, unit: Str, value: Str, description: Str }
 
 // `depth_units` has the units that it states, should it turn out to be the depth.
-data Curve { name: Text, unit: Text, depth_units: List<Text> }
+data Curve { name: Text, unit: Text, depth_units: List<Text>, is_vertical: Bool }
 
 data Header {
   is_version_1: Bool = false,
@@ -62,6 +62,13 @@ fn Field.depth(self) -> F64? {
   number
 }
 
+// Whether a curve has a name for distance along the hole, but its line says otherwise.
+fn is_vertical_depth(name: Str, text: Str) -> Bool {
+  description = (text.cut(':').1 else "").lower_ascii()
+  name is "DEPT" | "DEPTH"
+    and (description.contains("tvd") or description.contains("vertical depth"))
+}
+
 const word_ends = ascii_set(" \t:")
 
 // Whether `rest` goes on with a name, as in STEP2, STOP_DATE or STRT-X, but not in NULL9999.25.
@@ -102,7 +109,12 @@ fn Header.add_line(edit self, section: u8, text: Str, line: Int) {
   if section != 'c' { check_dot(text, line) }
   name = field.name.upper_ascii()
   if section == 'c' {
-    @curves.push(Curve { name: field.name, unit: field.unit, depth_units: field.depth_units() })
+    @curves.push(Curve {
+      name: field.name,
+      unit: field.unit,
+      depth_units: field.depth_units(),
+      is_vertical: is_vertical_depth(name, text),
+    })
   } else if name == "VERS" {
     version = input.read_number(field.value, "VERS", line)
     if version >= 3.0 { fail at_line(line, "only LAS 1.2 and 2.0 can be read") }
@@ -119,13 +131,18 @@ fn Header.add_line(edit self, section: u8, text: Str, line: Int) {
   }
 }
 
-fn Header.names(self) -> List<Text> { @curves.map(curve => curve.name) }
-
 // The standard puts the depth first, so a later curve with such a name is just another curve.
 fn Header.depth_column(self) -> Size {
-  names = @names()
-  input.find_column(names.first_items(1), input.depth_names)
-    else input.require_column(names, input.depth_names)
+  names = @curves.map(curve => if curve.is_vertical { Text("TVD") } else { curve.name })
+  if input.find_column(names.first_items(1), input.depth_names) is some(first) { return first }
+  if @curves.first_where(curve => curve.is_vertical) is some(curve)
+      and input.find_column(names, input.depth_names) is none {
+    fail Invalid {
+      message: "the depths in {curve.name} are vertical, and no curve gives distance along the hole",
+    }
+  }
+
+  input.require_column(names, input.depth_names)
 }
 
 // Returns the header, and the index of the line after ~A.
@@ -153,7 +170,8 @@ pub fn read(text: Str, curves: [Text], null_values: [F64]) -> Readings {
   var nulls = copy null_values
   if header.null_value is some(value) { nulls.push(value) }
 
-  var collector = Collector(header.names(), header.depth_column(), curves, nulls)
+  names = header.curves.map(curve => curve.name)
+  var collector = Collector(names, header.depth_column(), curves, nulls)
   var cells = List<Text>()
   width = header.curves.size
   for index in start..lines.size {
