@@ -1124,3 +1124,46 @@ test "a zone is charted only if it has readings" with scenarios {
       .contains(">Total 3.20 m in 3 qualifying layers<")
   })
 }
+
+fn early_rock_note(name: Str) -> Text {
+  "welllog: note: The top \"{name}\" is shallower than a reading before it along the hole. Zones go by vertical depth, so its zone may hold rock logged before it.\n"
+}
+
+fn run_on_lateral(
+  flags: Str,
+  tops_csv: Str = "NAME,MD\nCap,1300\nSand,1400\nRoof,1900\n",
+) -> CommandResult {
+  run_with_tops(
+    flags,
+    log: sand_log(1300, 2000, 100),
+    stations: "{kickoff}1500,90,0\n1600,92,0\n2500,92,0\n",
+    settings: `"tracks": [{"curves": [{"curve": "GR", "left": 0, "right": 150}]}]`,
+    tops_csv: tops_csv,
+  )
+}
+
+test "a top that's picked where the hole has climbed back keeps its figures, and gets a note"
+    with scenarios {
+  with_tool(() => {
+    expect run_on_lateral("--zones") == CommandResult {
+      stdout: """
+        Well,Zone,Top TVD,Base TVD,Gross (m),Logged (m),Net (m),N/G
+        log.csv,Cap,1257.52,1302.73,45.21,45.21,45.21,1.000
+        log.csv,Sand,1302.73,1306.09,3.36,3.36,3.36,1.000
+        log.csv,Roof,1306.09,1318.31,12.22,12.22,12.22,1.000
+        log.csv,Total,1257.52,1318.31,60.79,60.79,60.79,1.000
+
+        """,
+      stderr: climbing_note(5) + early_rock_note("Roof"),
+    }
+  })
+}
+
+test "the note on such a top goes with each kind of output, but not with a top given by TVD"
+    with scenarios {
+  with_tool(() => {
+    flags = "{each("", "--table", "--zones")} {each("", "--only Cap")}"
+    expect run_on_lateral(flags).stderr == climbing_note(5) + early_rock_note("Roof")
+    expect run_on_lateral(flags, "NAME,TVD\nCap,1257.52\nRoof,1306.09").stderr == climbing_note(5)
+  })
+}
