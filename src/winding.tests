@@ -3,7 +3,7 @@
 import ./depth { Depth, Distance }
 import ./layers { Length, rounded }
 import ./picture { Picture, is_near }
-import ./survey
+import ./survey { Survey }
 
 // The hole is level at each reading, and has this inclination halfway from the one before.
 table Way | inclination: Int {
@@ -46,9 +46,15 @@ const team = """
   }]
   """
 
-data Hole { readings: Readings, measured: List<Int>, vertical: List<Depth>, page: Picture }
+data Hole {
+  readings: Readings,
+  path: Survey,
+  measured: List<Int>,
+  vertical: List<Depth>,
+  page: Picture,
+}
 
-fn drill(readings: Readings, minimum: Minimum = 0) -> Hole {
+fn drill(readings: Readings, minimum: Minimum = 0, tops_csv: Str = "") -> Hole {
   var stations = "0,90", log = "MD,GR,AT,EDGE", measured = List<Int>(), end = 0
   for at, reading in readings {
     end += reading.step.length
@@ -62,7 +68,8 @@ fn drill(readings: Readings, minimum: Minimum = 0) -> Hole {
     readings,
     measured,
     vertical: measured.map(along => path.vertical_depth(Distance(along))),
-    page: picture.draw(log, stations, "\{\"min_thickness\": {minimum}, {team}}"),
+    page: picture.draw(log, stations, "\{\"min_thickness\": {minimum}, {team}}", tops_csv),
+    path,
   }
 }
 
@@ -266,5 +273,66 @@ test "an MD label gives where the hole first reached its depth, wherever a curve
     if label is some(found) and expected is some(along) {
       expect (found.depth - along).abs() <= 0.051
     }
+  }
+}
+
+// A top is at a reading or up to 3 past one, or just before the first or after the last. A nudge of
+// a hundredth along the hole often makes less difference than rounding does.
+type Place = Int where 0 <= it <= 12
+type Past = Int where 0 <= it <= 3
+data Pick { after: Place, past: Past, is_nudged: Bool }
+type Picks = List<Pick> where 1 <= it.size <= 5
+
+fn Pick.measured(self, readings: Readings) -> Depth {
+  whole = readings.first_items(@after).sum(reading => reading.step.length) + @past
+  Distance.units(whole * 10_000 + if @is_nudged { 100 } else { 0 })
+}
+
+// Each top is named by its place in the file.
+fn drill_with_tops(readings: Readings, picks: Picks) -> Hole {
+  rows = List.filled_by(picks.size, at => "T{at},{picks[at].measured(readings)}")
+  drill(readings, tops_csv: "NAME,MD\n{rows.join("\n")}")
+}
+
+fn Hole.notes_on_tops(self) -> List<Text> {
+  @page.find("chart", "note").map(note => note.text()).filter(text => text.starts_with("The top "))
+}
+
+test "a zone never holds rock from before its top along the hole without a note" (
+  readings: Readings,
+  picks: Picks,
+) {
+  hole = drill_with_tops(readings, picks)
+  cells = hole.page.find("summary", "end")
+  for index, pick in picks {
+    row = cells.find_where(cell => cell.text() == "T{index}") else panic("each top has a row")
+    (top, base) = (cells[row + 1].number(), cells[row + 2].number())
+    holds_earlier_rock = hole.counted().any(at => {
+      Distance(hole.measured[at]) < pick.measured(readings)
+        and top < F64(rounded(hole.vertical[at])) <= base
+    })
+
+    if holds_earlier_rock { expect hole.notes_on_tops().size == 1 }
+  }
+}
+
+test "one note names the first top along the hole that's shallower than a reading before it" (
+  readings: Readings,
+  picks: Picks,
+) {
+  hole = drill_with_tops(readings, picks)
+  due = List.filled_by(picks.size, index => index).filter(index => {
+    along = picks[index].measured(readings)
+    List.filled_by(readings.size, at => at).any(at => {
+      Distance(hole.measured[at]) < along
+        and rounded(hole.path.vertical_depth(along)) < rounded(hole.vertical[at])
+    })
+  })
+
+  notes = hole.notes_on_tops()
+  if due.min_by(index => (picks[index].measured(readings).units, index)) is some(first) {
+    expect notes.size == 1 and notes[0].contains("T{first}")
+  } else {
+    expect notes.is_empty()
   }
 }
