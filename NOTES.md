@@ -29,6 +29,7 @@
 12. A zone's row in the summary is the same with and without `--only`.
 13. A null or a depth unit that a LAS header states, in one of the ways that README.md gives, is
     obeyed, or the file is refused.
+14. No zone whose top is given by `MD` holds rock logged before that top without a note.
 
 ## Other rules
 - Depths are read to four decimal places, and must be within 100,000 of the surface.
@@ -67,6 +68,8 @@
 - The output never replaces one of the inputs.
 - A top's name loses the spaces around it, and its case is ignored in any alphabet.
 - With `--table`, the tops are still checked, and one past the survey's end still gets that note.
+- Of two tops at the same MD, the note on rock logged before a top names the first in the file. It's
+  given even if that zone has no thickness or no net rock.
 - A mean that's halfway between two printed values is rounded away from zero.
 - A skipped step with no thickness, by rounded depths, gets no note.
 - The summary's CSV has names just as they were given, even one that a spreadsheet would take for a

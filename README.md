@@ -90,6 +90,11 @@ readings above the first top make a zone named `(above)`. `Total` treats all of 
   thickness in the zone. A step with an end missing is skipped, and a note names the curve. Where
   means are shown, an averaged curve also gets the note on unlisted nulls, unless it has a `min`.
 
+Zones go by vertical depth, so a top that's picked where the hole has climbed may get rock that was
+logged before it. If a top given by `MD` is shallower than some reading before it along the hole, by
+rounded vertical depths, the figures stay, and one note names the first such top along the hole. It's
+on the chart and on standard error, also with `--table`, `--zones` and `--only`.
+
 On the chart, a top is a heavy line of dashes and dots, a column beside the depths names the zones,
 and the summary is below the table of layers. The axis doesn't grow to reach a top.
 
@@ -157,7 +162,7 @@ run between them. [Where the hole climbs](#where-the-hole-climbs) says which rea
 | **Readings** | They're in order along the hole, with no depth repeated. No value in `null_values` is taken for a measurement. | The default nulls, and a LAS file's own `NULL` and depth unit. |
 | **Depths** | Each reading keeps its own values, at the vertical depth that's worked out for it. It's left out just if it's strictly between two earlier ones in depth. Neighbors in depth are joined just if they're also neighbors along the hole, with no gap. | Working out vertical depth from the survey, the order of readings at one depth, and the default `max_gap`. |
 | **Layers** | At every reading along a layer, even one that's left out, each measurement with a cutoff is present and passes. No layer crosses a gap, overlaps another, or has a printed thickness below the minimum, though rounding can add almost 0.01. The total is exactly the sum of the thicknesses. An unbroken run of good readings that's thick enough is all in one layer, if each of them is the deepest so far, or each is the shallowest. So is a thick enough run of neighbors in depth, if the hole is good and has no gap between each and the next. | Nothing more. |
-| **Zones** | Each zone starts where the one above ends, and together they cover all of the readings that count. A zone's Net is exactly its part of the layers, and the Nets add up to the layers' total. In every row, Net is at most Logged, and Logged is at most Gross. | Which name and depths each zone gets, Logged's exact value, and N/G. |
+| **Zones** | Each zone starts where the one above ends, and together they cover all of the readings that count. A zone's Net is exactly its part of the layers, and the Nets add up to the layers' total. In every row, Net is at most Logged, and Logged is at most Gross. A top is picked for the note just if one is shallower than an earlier reading that counts, and it's the first such along the hole. | Which name and depths each zone gets, Logged's exact value, and N/G. That readings which are left out make no difference to that note, and which of two tops at one MD it names. |
 | **One zone** | `--only` changes no layer and no note. It lists just the layers with rock in the zone, once each and in order, with their own numbers and their parts in the zone. Those parts add up exactly to the zone's Net. The zone's summary row is unchanged, and Total repeats its figures. The readings picked for its chart are just those that count and whose rounded depths are in it. | Finding the zone by its name, and the MD at a cut. |
 | **Means** | A step between two readings is used only if both values are present, and its weight is its thickness inside the zone. | That a mean is of the right curve and zone, and takes in all of the net rock, once, and no other rock. The arithmetic and its rounding. |
 | **The depth axis** | It covers the depths that it's given, and is true to its scale to a hundredth of a pixel. | The lengths of a meter and a foot, the grid, and the TVD and MD labels. |

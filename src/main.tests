@@ -851,6 +851,7 @@ test "zones go by vertical depth where the hole climbs" with scenarios {
         log.csv,Total,1034.35,1041.35,7.00,7.00,5.00,0.714,0.2000
 
         """,
+      stderr: early_rock_note("Lower"),
     }
   })
 }

@@ -101,6 +101,12 @@ fn notes_on(well: Well, survey: Survey, tops: [Top], logged_end: Depth, unit: St
     )
   }
 
+  if zones.first_climbed_top(well, tops) is some(top) {
+    notes.push(
+      "The top \"{top.name}\" is shallower than a reading before it along the hole. Zones go by vertical depth, so its zone may hold rock logged before it."
+    )
+  }
+
   notes
 }
 

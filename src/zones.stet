@@ -2,6 +2,7 @@
 part proofs/zones
 
 import unicode
+import ./depth { Depth }
 import ./input { Invalid }
 import ./layers { Layer, Length, rounded }
 import ./tops { Top, above_name }
@@ -41,6 +42,57 @@ pub fn divide(tops: [Top], shallowest: Length, deepest: Length) -> List<Zone> {
 pub fn of_well(well: Well, tops: [Top]) -> List<Zone> {
   samples = well.samples
   divide(tops, rounded(samples[0].vertical), rounded(samples[samples.size - 1].vertical))
+}
+
+// The first top along the hole that's shallower than a reading before it. Of two at the same MD,
+// it's the first in `tops`. The samples are enough, since a reading that's left out comes after a
+// deeper one that counts.
+pub fn first_climbed_top(well: Well, tops: [Top]) -> Top? {
+  claim (result is none) == every top in tops { not follows_deeper_sample(top, well) }
+  claim if result is some(first) {
+    tops.has(first) and follows_deeper_sample(first, well) and every top in tops {
+      if follows_deeper_sample(top, well) { (first.measured else 0) <= (top.measured else 0) }
+    }
+  }
+
+  if tops.is_empty() { return none }
+  samples = well.samples
+  earliest = earliest_below(samples)
+  climbed = tops.filter(top => {
+    deeper = samples.partition_point(sample => rounded(sample.vertical) <= top.vertical)
+    top.measured is some(at) and deeper < samples.size and earliest[deeper] < at
+  })
+
+  climbed.min_by(top => top.measured?.units else panic("a top by TVD isn't among them"))
+}
+
+spec fn follows_deeper_sample(top: Top, well: Well) -> Bool {
+  top.measured is some(at) and any sample in well.samples {
+    sample.measured < at and rounded(sample.vertical) > top.vertical
+  }
+}
+
+// For each sample, the least MD of it and those below it.
+fn earliest_below(samples: [Sample]) -> List<Depth> {
+  claim result.size == samples.size
+  claim every i in 0..samples.size {
+    (every j in i..samples.size { result[i] <= samples[j].measured })
+      and (any j in i..samples.size { result[i] == samples[j].measured })
+  }
+
+  var earliest = samples.map(sample => sample.measured)
+  for at in reverse 0..samples.size {
+    invariant earliest.size == samples.size
+    invariant every i in 0..at { earliest[i] == samples[i].measured }
+    invariant every i in at..samples.size {
+      (every j in i..samples.size { earliest[i] <= samples[j].measured })
+        and (any j in i..samples.size { earliest[i] == samples[j].measured })
+    }
+
+    if at + 1 < samples.size { earliest[at] = min(earliest[at], earliest[at + 1]) }
+  }
+
+  earliest
 }
 
 pub fn named(zones: [Zone], name: Str) -> Zone {
