@@ -261,3 +261,31 @@ test "shading is just between curves that have crossed, and never over a gap" (w
     }
   }
 }
+
+const long_names = """
+  \{"cutoffs": [\{"curve": "Neutron Porosity", "min": 0.1}], "tracks": [
+    \{"curves": [\{"curve": "Neutron Porosity", "left": 0.45, "right": -0.15, "unit": "decimal fraction"}]},
+    \{"scale": "log", "curves": [
+      \{"curve": "ACOUSTIC_IMPEDANCE", "left": 4000, "right": 14000, "unit": "kPa.s/m"},
+      \{"curve": "RT", "left": 0.2, "right": 2000}
+    ]}
+  ]}
+  """
+
+// A track's names and the ends of its scales, a line at a time.
+fn header_lines(page: Picture, track: Str) -> List<Text> {
+  ["small", "middle strong", "small end"]
+    .flat_map(class => page.find(track, class))
+    .sorted_by(label => label.spot().y)
+    .group_by(label => label.attribute("y"))
+    .values()
+    .map(line => line.map(label => label.text()).join(" | "))
+}
+
+test "a long name and unit go above the ends of their scale, and a short one between them" {
+  log = "MD,Neutron Porosity,ACOUSTIC_IMPEDANCE,RT\n100,0.2,6000,20\n101,0.3,7000,30\n"
+  page = picture.draw(log, "0,0\n500,0", long_names)
+  expect header_lines(page, "track 1") == ["Neutron Porosity", "(decimal fraction)", "0.45 | -0.15"]
+  expect header_lines(page, "track 2")
+    == ["ACOUSTIC_IMPEDANCE", "(kPa.s/m)", "4000 | 14000", "0.2 | RT | 2000"]
+}
