@@ -30,6 +30,8 @@
 13. A null or a depth unit that a LAS header states, in one of the ways that README.md gives, is
     obeyed, or the file is refused.
 14. No zone whose top is given by `MD` holds rock logged before that top without a note.
+15. A track's scale ends can always be read. They and each curve's name and unit are inside the
+    track's header, and clear of other text.
 
 ## Other rules
 - Depths are read to four decimal places, and must be within 100,000 of the surface.
@@ -61,7 +63,10 @@
 - A value that's on either end of a scale, to the nearest hundredth of a pixel, doesn't wrap.
 - A lone reading's dot is hollow if it has wrapped. An arrow that would mostly cover the one above
   it is left out.
-- A track's grid follows its first curve.
+- A track's grid follows its first curve. A log scale's decade has no label if that would reach the
+  next column.
+- In a header, a line breaks before the unit or at a space, or else inside a word that's too wide. A
+  shading's label breaks too. Scale ends that are too long to share a line each get their own.
 - Labels of thin layers move apart so as not to overlap, and each has a line to its layer.
 - A chart that would be over 10,000,000 pixels tall is refused, and so is a `depth_scale` at which
   no well could be seen.

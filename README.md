@@ -53,6 +53,8 @@ A shading such as `{"curve": "RHOB", "left_of": "NPHI"}` fills the area where th
 to the left of the second, and may have a `color` too.
 
 ## Reading the chart
+- A curve's name and unit go between the ends of its scale, or above them on as many lines as they
+  need. Nothing is shortened.
 - A layer runs from its first passing reading to its last, so a lone reading isn't one.
 - A curve that leaves its track goes on from the opposite edge, paler and dashed, or dotted if it
   wraps again. Its shading wraps with it, and is paler too.
@@ -142,6 +144,8 @@ if it's strictly between the shallowest and the deepest of those before it, and 
 - A file by vertical depth is recognized only by the LAS descriptions under [Inputs](#inputs). Any
   other that calls its depths `MD`, `DEPT` or `DEPTH`, such as a CSV, has them converted a second
   time, with no note.
+- The room for text is worked out for DejaVu Sans. A much wider font, or a name made of rare and very
+  wide characters, can overrun it.
 - A CSV that was cut short isn't noticed, nor is a LAS file that was cut inside its last value, so
   140 may be read as 14.
 
@@ -171,10 +175,10 @@ run between them. [Where the hole climbs](#where-the-hole-climbs) says which rea
 
 Tests chart generated wells, both straight and winding, and read the SVG back as a person would.
 They find each curve, shaded area and flag by the printed depth labels and scale ends, and compare
-it with the readings. They read the style sheet, but don't render the picture. Vertical depths are
-compared with a walk along the hole. Summaries of generated wells, and each zone's table, are
-compared with a model that judges each hundredth of depth by itself. That the output never replaces
-an input is checked on each run.
+it with the readings. They read the style sheet, but don't render the picture. Text in generated
+headers is measured by the font's widths. Vertical depths are compared with a walk along the hole.
+Summaries of generated wells, and each zone's table, are compared with a model that judges each
+hundredth of depth by itself. That the output never replaces an input is checked on each run.
 
 A million readings of six curves take about 3 seconds and 800 MB, or 4 seconds and 1 GB with
 100,000 tops.

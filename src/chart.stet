@@ -9,14 +9,13 @@ import ./listing
 import ./report
 import ./study { Study }
 import ./svg { group, label, px, rectangle, rule, text_width }
-import ./track
+import ./track { gutter }
 import ./wrap
 import ./zone_column { ZoneColumn }
 
 const style: Html = embed "style.html"
 
 const margin = 2000
-const gutter = 1200  // Without it, a curve would seem to run on into the next track.
 const depths_width = 12_800
 const line_height = 1700
 const character_width = 680  // This is a generous average, since the reader's font isn't known.
@@ -179,7 +178,7 @@ fn fitted_edges(rows: [List<Text>]) -> List<Int> {
 }
 
 pub fn draw(study: Study) -> Text {
-  header = study.config.tracks.map(each => track.header_height(each)).max()
+  header = study.config.tracks.map(each => track.header_height(study, each)).max()
     else fail Invalid { message: "a chart needs \"tracks\"" }
   samples = study.drawn()
   axis = Axis(

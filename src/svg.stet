@@ -16,9 +16,14 @@ pub fn text_width(text: Str) -> Int {
     'm' | 'w' | 'M' | 'W' | '@' | '%' => 1250
     'a'..='z' | '0'..='9' | ' ' | '.' | '(' | ')' => 800
     '!'..='~' => 950
+    'Ж' | 'Ш' | 'Щ' | 'Ю' | '\u{633}'..='\u{636}' | '‰' => 1600  // The range is Arabic.
+    '\u{2100}'..='\u{2bff}' | '\u{1f000}'..='\u{1faff}' => 1600  // These are symbols and emoji.
     else => 1250
   })
 }
+
+// The same for the class `small`, whose font is 9 pixels and not 11.
+pub fn small_text_width(text: Str) -> Int { (text_width(text) * 9).ceil_div(11) }
 
 pub fn rule(from: (Int, Int), to: (Int, Int), class: Str) -> Html {
   "<path class='{class}' d='M{px(from.0)} {px(from.1)}L{px(to.0)} {px(to.1)}'/>\n"

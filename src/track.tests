@@ -289,3 +289,9 @@ test "a long name and unit go above the ends of their scale, and a short one bet
   expect header_lines(page, "track 2")
     == ["ACOUSTIC_IMPEDANCE", "(kPa.s/m)", "4000 | 14000", "0.2 | RT | 2000"]
 }
+
+test "a decade has no label if that would reach the next column" {
+  (right, labels) = each(("1100", "1 10 100 1000"), ("1100000", "1 10 100 1000 10000 100000"))
+  page = picture.draw("MD,RT,NPHI,GR\n1,1,1,1", "0,0", team.replace("2000", right))
+  expect page.find("track 2", "small middle faint").map(label => label.text()).join(" ") == labels
+}
