@@ -1,10 +1,6 @@
 # Notes
 
 ## Open questions about the spec
-- What should `--only` list for a layer that crosses the zone's top or base? The ticket wants each
-  row as in the whole well's table, and Total to be the zone's Net. For such a layer, the rows then
-  wouldn't add up to Total, against rule 3 and SPEC.md. So today its row keeps its number, but gives
-  just its part in the zone, even if that's thinner than the minimum. The chart flags that part.
 - Should a blank LAS `NULL` be refused if it has a number anywhere on its line? Today
   `NULL. : -99.25 (null)` and `NULL.=-99.25 :` are taken for blank, so a layer can cross that null
   unless it's in `null_values`. The owner asked to refuse only a description that's just a number.

@@ -1,5 +1,8 @@
 # Reviews
 
+Since these reviews, the second one's three bugs have been fixed, and the owner has answered its
+question 1, and the first one's questions 1 and 3. The rest stays as it is, by the owner's choice.
+
 ## 2027-01-09, after `--only` was added
 No panic, lost data, wrong layer or wrong thickness was found. There are four small bugs.
 
