@@ -45,4 +45,5 @@ grep -q 'climbs' err
 grep -q ' m in 1 qualifying layer<' chart.svg
 
 "$PROGRAM" log.csv -s survey.csv -c "$(dirname "$0")/../example/team.json" --tops tops.csv -o chart.svg 2> err
+test "$(grep -c 'note: The top "Zone [0-9]*" is shallower' err)" = 1
 test "$(grep -c '>Zone 99999<' chart.svg)" = 2
