@@ -82,8 +82,9 @@ fn earliest_below(samples: [Sample]) -> List<Depth> {
 
   var earliest = samples.map(sample => sample.measured)
   for at in reverse 0..samples.size {
-    invariant earliest.size == samples.size
     invariant every i in 0..at { earliest[i] == samples[i].measured }
+
+    // The part that's done already meets the claim.
     invariant every i in at..samples.size {
       (every j in i..samples.size { earliest[i] <= samples[j].measured })
         and (any j in i..samples.size { earliest[i] == samples[j].measured })
