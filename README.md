@@ -23,8 +23,8 @@ or "vertical depth", in any case. If that leaves no depth, the file is refused.
 
 A LAS file's depth curve, `STRT`, `STOP` and `STEP` may each give the depth unit. If there's none at
 the dot, a word before the colon that spells meters or feet is the unit, as in `STRT. 100 FT :`. A
-`NULL`, `STRT`, `STOP` or `STEP` with no dot after its name is refused, and so is a blank `NULL` with
-just a number after its colon.
+`NULL`, `STRT`, `STOP` or `STEP` with no dot after its name is refused, and so is a blank `NULL`
+with just a number after its colon.
 
 **The survey** is CSV with the columns `MD`, `INC` and `AZI`, in the readings' depth unit and in
 degrees. Without `AZI`, the hole keeps one bearing, and a note says so unless every inclination is
@@ -94,8 +94,8 @@ readings above the first top make a zone named `(above)`. `Total` treats all of 
 
 Zones go by vertical depth, so a top that's picked where the hole has climbed may get rock that was
 logged before it. If a top given by `MD` is shallower than some reading before it along the hole, by
-rounded vertical depths, the figures stay, and one note names the first such top along the hole. It's
-on the chart and on standard error, also with `--table`, `--zones` and `--only`.
+rounded vertical depths, the figures stay, and one note names the first such top along the hole.
+It's on the chart and on standard error, also with `--table`, `--zones` and `--only`.
 
 On the chart, a top is a heavy line of dashes and dots, a column beside the depths names the zones,
 and the summary is below the table of layers. The axis doesn't grow to reach a top.
@@ -144,8 +144,8 @@ if it's strictly between the shallowest and the deepest of those before it, and 
 - A file by vertical depth is recognized only by the LAS descriptions under [Inputs](#inputs). Any
   other that calls its depths `MD`, `DEPT` or `DEPTH`, such as a CSV, has them converted a second
   time, with no note.
-- The room for text is worked out for DejaVu Sans. A much wider font, or a name made of rare and very
-  wide characters, can overrun it.
+- The room for text is worked out for DejaVu Sans. A much wider font, or a name made of rare and
+  very wide characters, can overrun it.
 - A CSV that was cut short isn't noticed, nor is a LAS file that was cut inside its last value, so
   140 may be read as 14.
 
