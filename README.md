@@ -11,6 +11,7 @@ Without `-o`, the chart is printed. `--table` gives just its table of layers, as
 names it. `--tops` adds formations to the chart, and `--zones` then gives just their summary, as
 CSV. `--only NAME` narrows any of those to one formation. The exit code is 1 for a mistake in an
 input, 2 for a wrong command line or a file that can't be read, and 3 if the output can't be written.
+The output never replaces one of the inputs.
 
 ## Inputs
 **Readings** are LAS 1.2 or 2.0, or CSV with a header. Distance along the hole is the column `MD`,
@@ -35,7 +36,8 @@ can't be negative. A name can't be blank, repeated, `Total` or `(above)`, in any
 
 In any CSV, a row whose cells are all blank is skipped. One with values but no depth is refused.
 
-**The config** is JSON, such as [example/team.json](example/team.json). Curves are named in any case.
+**The config** is JSON, such as [example/team.json](example/team.json). In a curve's name, the case
+of the letters A to Z doesn't matter.
 
 | Setting | Default | Meaning |
 |-|-|-|
@@ -132,6 +134,7 @@ if it's strictly between the shallowest and the deepest of those before it, and 
 - A curve or shading joins only readings that are neighbors both along the hole and in depth.
 
 ## Limits
+**Layers and means**
 - A layer ends at its outermost passing readings, so it's about one step thinner than in packages
   that give each reading half a step on either side.
 - Thickness is vertical, and not across the beds. The minimum goes by the printed thickness, so a
@@ -139,15 +142,39 @@ if it's strictly between the shallowest and the deepest of those before it, and 
 - A cutoff is in the file's own units, which aren't checked, so a porosity of 2 % passes a `min` of
   0.1. A curve's `unit` only labels its track. Give both `min` and `max` to guard against a wrong
   unit or null.
+- A null that isn't listed gets no note if it's above -999 or outside a layer.
 - Set `max_gap` for a file with mixed or very sparse sampling. By default, the coarser part of a
   mixed file can be all gaps, and three readings that are 500 m apart make one layer.
+- A mean in the thousands that's halfway between two printed values may be 0.0001 low.
+
+**LAS files**
+- `NULL. : -99.25 (null)` and `NULL.=-99.25 :` count as blank, so a layer can cross that null unless
+  it's in `null_values`. `STRT. 100FT :` gives no unit.
+- A file that's indexed by vertical depth can get a false note on lost readings.
 - A file by vertical depth is recognized only by the LAS descriptions under [Inputs](#inputs). Any
   other that calls its depths `MD`, `DEPT` or `DEPTH`, such as a CSV, has them converted a second
   time, with no note.
-- The room for text is worked out for DejaVu Sans. A much wider font, or a name made of rare and
-  very wide characters, can overrun it.
+- A LAS 1.2 well name is just what follows its line's last colon.
+
+**Other files and names**
 - A CSV that was cut short isn't noticed, nor is a LAS file that was cut inside its last value, so
   140 may be read as 14.
+- Ditto marks (`"`) in a CSV can swallow rows, because two of them make one quoted cell.
+- A tops file's `WELL` column is ignored, so all of its tops are taken to be this well's.
+- A line that isn't UTF-8 is read as Latin-1, so Windows-1252 quotes and dashes are lost.
+- A curve's case is ignored only in ASCII. A zone's is ignored in any alphabet, except that a
+  dotless ı doesn't match I.
+- A name such as `=1+1` reaches the summary's CSV unchanged, and a spreadsheet may run it.
+
+**One zone by itself**
+- The text table doesn't mark a row that was cut.
+- A cut layer's flag can be shorter than its label says, because it stops at the end of the axis.
+- In a nearly level hole, the MD at a cut can differ from the MD of the top that made it.
+
+**The chart**
+- The room for text is worked out for DejaVu Sans. A much wider font, or a name made of rare and
+  very wide characters, can overrun it.
+- Long decade labels on a log scale can overlap each other.
 
 ## What's proved and what's tested
 The proofs cover the calculations. These things around them are only tested:
