@@ -3,14 +3,13 @@ import ./config
 import ./made_up { MadeUp }
 import ./picture { Picture, is_near }
 import ./survey
-
-const team: Str = embed "../test/team.json"
+import ./teams
 
 // At 1:200, this is how many pixels a meter takes.
 const meter = 96.0 / 0.0254 / 200.0
 
 fn chart_of(rows: [Text], inclination: Int) -> Text {
-  settings = config.read(team)
+  settings = config.read(teams.usual)
   found = study.read_readings("MD,GR,RT\n{rows.join("\n")}", settings)
   draw(Study("Test", found, survey.read("MD,INC\n0,{inclination}\n999,{inclination}"), settings))
 }
@@ -145,7 +144,7 @@ test "an MD label gives the length of hole at its depth, wherever there are read
 }
 
 test "each heading in the column of depths is over its own labels" {
-  page = picture.draw("MD,GR,RT\n20,1,1\n30,1,1", "0,60", team)
+  page = picture.draw("MD,GR,RT\n20,1,1\n30,1,1", "0,60", teams.usual)
   labels = page.shapes.filter(shape => shape.column == "depths" and not shape.text().is_empty())
   expect labels
       .group_by(label => label.attribute("x"))
@@ -154,7 +153,9 @@ test "each heading in the column of depths is over its own labels" {
     == ["MD (m) 20.0 30.0", "TVD (m) 10 15"]
 }
 
-fn plain_page() -> Picture { picture.draw("MD,GR,RT\n1,30,20\n2,30,20", "0,0", team) }
+fn plain_page() -> Picture {
+  picture.draw("MD,GR,RT\n1,30,20\n2,30,20", "0,0", teams.usual)
+}
 
 fn amount(style: Map<Text, Text>, name: Str) -> F64 { number(style.get(name) else "1") }
 
@@ -219,13 +220,13 @@ test "the key has each stroke beside its meaning" {
 test "what was assumed is noted on the chart" {
   expect plain_page().find("chart", "note").map(note => note.text())
     == ["The survey ends at 0 m. Below that, the hole is taken to go straight on."]
-  slanted = picture.draw("MD,GR,RT\n1,30,20\n2,30,20", "0,60\n9,60", team)
+  slanted = picture.draw("MD,GR,RT\n1,30,20\n2,30,20", "0,60\n9,60", teams.usual)
   expect slanted.find("chart", "note").map(note => note.text())
     == ["The survey has no azimuth column (AZI), so the hole is taken to keep one bearing."]
 }
 
 test "the table reads across in rows, under headings in the team's unit" {
-  in_feet = team.replace("0.5", `0.5, "depth_unit": "ft"`)
+  in_feet = teams.usual_with(`"depth_unit": "ft"`)
   page = picture.draw("MD,GR,RT\n10,30,20\n12,30,20", "0,60", in_feet)
   cells = page.shapes.filter(shape => shape.column == "table" and not shape.text().is_empty())
   expect cells
@@ -259,7 +260,7 @@ fn summary_on(page: Picture) -> List<List<picture.Shape>> {
 }
 
 fn page_with_tops(tops_csv: Str) -> Picture {
-  averaging = team.replace("0.5", `0.5, "averages": ["rt"]`)
+  averaging = teams.usual_with(`"averages": ["rt"]`)
   picture.draw("MD,GR,RT\n1,30,20\n2,30,40\n3,90,1", "0,0", averaging, tops_csv)
 }
 
@@ -292,7 +293,7 @@ test "the summary and the page widen for a long name" {
 const two_sands = "MD,GR,RT\n1,30,20\n2,30,20\n3,90,20\n11,30,20\n12,30,20\n13,30,20\n14,90,20"
 
 fn zone_page(tops_csv: Str) -> Picture {
-  picture.draw(two_sands, "0,0\n99,0", team, "NAME,TVD\n{tops_csv}", only: "ness")
+  picture.draw(two_sands, "0,0\n99,0", teams.usual, "NAME,TVD\n{tops_csv}", only: "ness")
 }
 
 fn texts(page: Picture, column: Str, class: Str) -> List<Text> {
@@ -322,7 +323,7 @@ test "the heading says so if a layer is cut" {
 }
 
 test "a zone can be charted even if the whole well is too tall" {
-  (log, close) = ("MD,GR,RT\n1,30,20\n9000,30,20", team.replace("0.5", `0.5, "depth_scale": 1`))
+  (log, close) = ("MD,GR,RT\n1,30,20\n9000,30,20", teams.usual_with(`"depth_scale": 1`))
   expect picture.draw(log, "0,0", close, "NAME,TVD\nA,2") fails Invalid { .. }
   expect picture.draw(log, "0,0", close, "NAME,TVD\nA,2", only: "A").ruler().first.depth == 9000.0
 }
@@ -349,7 +350,7 @@ test "a zone's axis and tracks are those of a log with just its readings, and it
 
   inside = List.filled_by(beds.size, at => at).filter(at => top <= F64(at + 1) <= base)
   if inside.is_empty() { return }  // That's refused, as main.tests shows.
-  close = team.replace("0.5", `0.5, "max_gap": 2, "depth_scale": 50`)
+  close = teams.usual_with(`"max_gap": 2, "depth_scale": 50`)
   page =
     picture.draw("MD,GR,RT\n{rows.join("\n")}", "0,0", close, "NAME,TVD\nA,{top}\nB,{base}", "A")
   trimmed = picture.draw("MD,GR,RT\n{inside.map(at => rows[at]).join("\n")}", "0,0", close)
@@ -376,7 +377,7 @@ test "a zone's axis and tracks are those of a log with just its readings, and it
 test "a cut layer's flag runs to the cut, or to the end of the axis" {
   log = "MD,GR,RT\n8,30,20\n10,30,20\n12,30,20\n14,30,20"
   (tops_csv, high, low) = each(("A,9\nB,12.5", 10.0, 12.5), ("A,7\nB,11", 8.0, 10.0))
-  page = picture.draw(log, "0,0", team, "NAME,TVD\n{tops_csv}", only: "A")
+  page = picture.draw(log, "0,0", teams.usual, "NAME,TVD\n{tops_csv}", only: "A")
   [flag] = page.find("flags", "flag") else panic("there's one layer")
   expect is_near(flag.spot().y, page.ruler().y(high))
   expect is_near(flag.spot().y + flag.size("height"), page.ruler().y(low))

@@ -1,5 +1,6 @@
 // These tests run the real main on a simulated machine.
 import server/scenarios { CommandResult, read_file, run_command, start_command, write_file }
+import ./teams
 
 const readings_csv = """
   MD,GR,RT
@@ -15,8 +16,6 @@ const readings_csv = """
   108,50,40
   """
 
-const team: Str = embed "../test/team.json"
-
 const table = """
   Layer  Top MD  Base MD  Top TVD  Base TVD  Thickness (m)
       1  101.00   102.00    50.50     51.00           0.50
@@ -29,7 +28,11 @@ const chart_inputs = "log -s survey -c team"
 const inputs = "log -s survey -c team --table"
 
 fn with_tool(scene: fn()) {
-  files = [("log", readings_csv), ("survey", "MD,INC,AZI\n0,60,0\n200,60,0\n"), ("team", team)]
+  files = [
+    ("log", readings_csv),
+    ("survey", "MD,INC,AZI\n0,60,0\n200,60,0\n"),
+    ("team", teams.usual),
+  ]
   scenarios.run(main, autostart: false, files: files.map(x => (x.0, x.1.bytes)), scene)
 }
 
@@ -72,7 +75,7 @@ test "max_gap lets a layer cross a long step" with scenarios {
   with_tool(() => {
     write_file("log", "MD,GR,RT\n1,1,20\n2,1,20\n3,1,20\n9,1,20")
     expect run_command(inputs).stdout.ends_with(" 1.00\n")
-    write_file("team", team.replace("0.5", `0.5, "max_gap": 6`))
+    write_file("team", teams.usual_with(`"max_gap": 6`))
     expect run_command(inputs).stdout.ends_with(" 4.00\n")
   })
 }
@@ -167,7 +170,7 @@ test "no usual null passes a cutoff, even if a LAS file names another" with scen
 
 test "null_values takes the place of the usual nulls" with scenarios {
   with_tool(() => {
-    write_file("team", team.replace("0.5", `0.5, "null_values": [0]`))
+    write_file("team", teams.usual_with(`"null_values": [0]`))
     for header in [csv_header, las_header] {
       expect total_with_gamma("0", header) == "1.00"
       expect total_with_gamma("-999", header) == "2.00"
@@ -209,7 +212,7 @@ test "a LAS file is read only if its depth unit is the team's, however it's spel
       ("Feet", "ft"),
     ]
     for unit in ["m", "ft"] {
-      write_file("team", team.replace("0.5", "0.5, \"depth_unit\": \"{unit}\""))
+      write_file("team", teams.usual_with("\"depth_unit\": \"{unit}\""))
       for (spelling, meaning) in spellings {
         write_file("log", las_header.replace("DEPT.M", "DEPT.{spelling}") + "1 30 20")
         expect run_command(inputs).exit_code == if meaning == unit { 0 } else { 1 }
@@ -241,7 +244,7 @@ test "a LAS file is read just if each line that gives a depth unit gives the tea
     with scenarios {
   with_tool(() => {
     unit = each("m", "ft")
-    write_file("team", team.replace("0.5", "0.5, \"depth_unit\": \"{unit}\""))
+    write_file("team", teams.usual_with("\"depth_unit\": \"{unit}\""))
     units = ["", "m", "ft"]
     for choice in 0..81 {
       [start, stop, step, curve] =
@@ -930,9 +933,7 @@ test "an averaged curve gets its notes only where means are shown, and none on n
     write_file("tops", two_tops)
     write_file(
       "team",
-      team
-        .replace(`"min": 10`, `"min": -5000`)
-        .replace("0.5", `0.5, "averages": ["phi", "rt", "gr"]`),
+      teams.usual_with(`"averages": ["phi", "rt", "gr"]`).replace(`"min": 10`, `"min": -5000`),
     )
     (flags, is_shown) = each(
       ("--tops tops --zones", true),
@@ -1057,7 +1058,7 @@ test "--only changes no note, even one about another zone's means" with scenario
       "MD,GR,RT,PHI\n1,-1001,20,-1003\n2,30,20,\n3,90,20,1\n110,30,20,1\n111,30,20,1",
     )
     write_file("tops", two_tops)
-    write_file("team", team.replace("0.5", `0.5, "averages": ["phi"]`))
+    write_file("team", teams.usual_with(`"averages": ["phi"]`))
     (flag, count) = each(("--table", 2), ("--zones", 4), ("", 4))
     whole = run_command("{chart_inputs} --tops tops {flag}").stderr
     expect whole.lines().size == count

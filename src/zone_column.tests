@@ -1,11 +1,10 @@
 import ./layers { Length }
 import ./picture { Picture, is_near }
-
-const team: Str = embed "../test/team.json"
+import ./teams
 
 // The axis runs from 100 to 110, around readings from 101 to 109.
 fn chart_with(tops_csv: Str) -> Picture {
-  picture.draw("MD,GR,RT\n101,30,20\n109,30,20", "0,0", team, "NAME,TVD\n{tops_csv}")
+  picture.draw("MD,GR,RT\n101,30,20\n109,30,20", "0,0", teams.usual, "NAME,TVD\n{tops_csv}")
 }
 
 fn names(page: Picture) -> List<Text> { page.find("zones", "end").map(name => name.text()) }
@@ -21,7 +20,7 @@ test names_with {
 }
 
 test "a lone reading at the very top of the axis has its zone named" {
-  expect names(picture.draw("MD,GR,RT\n100,30,20", "0,0", team, "NAME,TVD\nA,50")) == ["A"]
+  expect names(picture.draw("MD,GR,RT\n100,30,20", "0,0", teams.usual, "NAME,TVD\nA,50")) == ["A"]
 }
 
 type TopDepth = Length where 99 <= it <= 111
