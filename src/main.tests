@@ -27,7 +27,7 @@ const table = """
 const chart_inputs = "log -s survey -c team"
 const inputs = "log -s survey -c team --table"
 
-fn with_tool(scene: fn()) {
+pub fn with_tool(scene: fn()) {
   files = [
     ("log", readings_csv),
     ("survey", "MD,INC,AZI\n0,60,0\n200,60,0\n"),
@@ -41,20 +41,6 @@ test "prints or saves the table of layers" with scenarios {
     expect run_command(inputs) == CommandResult { stdout: table }
     expect run_command("{inputs} -o out") == CommandResult {}
     expect read_file("out") == table
-  })
-}
-
-test "reads LAS with a byte-order mark and Latin-1, if its depths are in the team's unit"
-    with scenarios {
-  with_tool(() => {
-    rows = readings_csv.replace("MD,GR,RT", "~A").replace(",", " ")
-    write_file("log", concat(["\u{feff}~C\nDEPT.M :\nGR. :", [0xb0], "\nRT. :\n", rows]))
-    expect run_command(inputs) == CommandResult { stdout: table }
-    write_file("log", "~C\nDEPT.F :\nGR. :\nRT. :\n{rows}")
-    expect run_command(inputs) == CommandResult {
-      exit_code: 1,
-      stderr: "welllog: log: the depths are in F, but depth_unit is \"m\"\n",
-    }
   })
 }
 
@@ -200,103 +186,10 @@ test "a well with no good rock has a total of zero, and a chart is named after a
   })
 }
 
-test "a LAS file is read only if its depth unit is the team's, however it's spelled"
-    with scenarios {
-  with_tool(() => {
-    spellings = [
-      ("M", "m"),
-      ("METRES", "m"),
-      ("meters", "m"),
-      ("F", "ft"),
-      ("FT", "ft"),
-      ("Feet", "ft"),
-    ]
-    for unit in ["m", "ft"] {
-      write_file("team", teams.usual_with("\"depth_unit\": \"{unit}\""))
-      for (spelling, meaning) in spellings {
-        write_file("log", las_header.replace("DEPT.M", "DEPT.{spelling}") + "1 30 20")
-        expect run_command(inputs).exit_code == if meaning == unit { 0 } else { 1 }
-      }
-    }
-  })
-}
-
 test "a survey that ends at the last reading needs no note" with scenarios {
   with_tool(() => {
     write_file("survey", "MD,INC,AZI\n0,60,0\n108,60,0")
     expect run_command(inputs) == CommandResult { stdout: table }
-  })
-}
-
-test "a LAS file that's in feet only by its STRT, STOP and STEP isn't read as meters"
-    with scenarios {
-  with_tool(() => {
-    range = "STRT.F 1 :\nSTOP.F 2 :\nSTEP.F 1 :\n~C\nDEPT. :"
-    write_file("log", las_header.replace("~C\nDEPT.M :", range) + "1 30 20\n2 30 20")
-    expect run_command(inputs) == CommandResult {
-      exit_code: 1,
-      stderr: "welllog: log: the depths are in F, but depth_unit is \"m\"\n",
-    }
-  })
-}
-
-test "a LAS file is read just if each line that gives a depth unit gives the team's"
-    with scenarios {
-  with_tool(() => {
-    unit = each("m", "ft")
-    write_file("team", teams.usual_with("\"depth_unit\": \"{unit}\""))
-    units = ["", "m", "ft"]
-    for choice in 0..81 {
-      [start, stop, step, curve] =
-        [1, 3, 9, 27].map(place => units[choice / place % 3]) else panic("there are four")
-      header = "STRT.{start} 1 :\nSTOP.{stop} 2 :\nSTEP.{step} 1 :\nELEV.yd 9 :\n~C\nDEPT.{curve} :"
-      write_file("log", las_header.replace("~C\nDEPT.M :", header) + "1 30 20\n2 30 20")
-      agrees = [start, stop, step, curve].all(given => given == "" or given == unit)
-      expect run_command(inputs).exit_code == if agrees { 0 } else { 1 }
-    }
-  })
-}
-
-fn las_from(start: Str, stop: Str) -> Text {
-  las_header.replace("~C", "STRT.M {start} :\nSTOP.M {stop} :\n~C")
-}
-
-test "a LAS file that stops before its header says it does gets a note" with scenarios {
-  with_tool(() => {
-    write_file("log", las_from("1", "5") + "1 30 20\n2 30 20\n3 30 20\n")
-    answer = run_command(inputs)
-    expect answer.exit_code == 0 and answer.stdout.ends_with(" 1.00\n")
-    expect answer.stderr
-      == "welllog: note: The log's header says that it reaches 5 m, but its readings stop at 3 m. Some may be lost.\n"
-  })
-}
-
-test "wherever a LAS file is cut, the loss of a reading is refused or noted" with scenarios {
-  with_tool(() => {
-    var depths = ["10.1524", "10.3048", "10.4572", "10.6096"], ends = ["10.15", "10.61"]
-    if each(false, true) { depths.reverse() }
-    if each(false, true) { ends.reverse() }
-    (wrap, space) = each(("NO", " "), ("YES", "\n"))
-    header = "~V\nWRAP. {wrap} :\n{las_from(ends[0], ends[1])}"
-    rows = depths.map(depth => "{depth}{space}30 20\n").join("")
-    for size in 0..rows.size - "20\n".size {
-      write_file("log", header + rows[..size])
-      answer = run_command(inputs)
-      expect answer.exit_code == 1 or answer.stderr.contains("Some may be lost")
-    }
-
-    write_file("log", header + rows)
-    expect run_command(inputs).stderr == ""
-  })
-}
-
-test "a STRT or STOP that's blank, null or among the readings needs no note" with scenarios {
-  with_tool(() => {
-    for end in ["", "unknown", "-1.5", "-999.25", "1e30", "2"] {
-      write_file("log", las_from(end, end) + "1 30 20\n2 30 20\n3 30 20\n")
-      answer = run_command(inputs)
-      expect answer.exit_code == 0 and answer.stderr == ""
-    }
   })
 }
 
@@ -343,17 +236,6 @@ test "other columns in the readings or the survey change nothing, whatever they'
         expect run_command(inputs) == CommandResult { stdout: table }
       }
     }
-  })
-}
-
-test "a name or a unit is charted as it was written, in Latin-1 or in UTF-8" with scenarios {
-  with_tool(() => {
-    slashed_o: List<u8> = each([0xf8], [0xc3, 0xb8])
-    micro: List<u8> = each([0xb5], [0xc2, 0xb5])
-    rest = "R/h :\nRT. :\n~A\n1 30 20"
-    write_file("log", concat(["~W\nWELL. S", slashed_o, "r 1 :\n~C\nDEPT.M :\nGR.", micro, rest]))
-    drawn = run_command(chart_inputs).stdout
-    expect drawn.contains("<title>Sør 1</title>") and drawn.contains(">GR (µR/h)<")
   })
 }
 
@@ -561,117 +443,12 @@ test "a row with a value but no depth is refused, even if that value isn't wante
   })
 }
 
-const two_depths = """
-  ~V
-  VERS. 2.0 :
-  WRAP. NO :
-  ~W
-  NULL. -999.25 :
-  ~C
-  DEPT.M :
-  MD.M :
-  GR.API :
-  ~A
-  100 100.3 30
-  101 101.3 30
-  102 102.3 90
-
-  """
-
 const first_meter = """
   Layer  Top MD  Base MD  Top TVD  Base TVD  Thickness (m)
       1  100.00   101.00   100.00    101.00           1.00
   Total                                               1.00
 
   """
-
-test "a LAS file with both DEPT and MD is read by the first" with scenarios {
-  with_tool(() => {
-    expect pick_sand(two_depths, vertical) == CommandResult { stdout: first_meter }
-  })
-}
-
-test "a LAS file is read if its NULL is NaN" with scenarios {
-  with_tool(() => {
-    expect pick_sand(two_depths.replace("-999.25", "NaN"), vertical)
-      == CommandResult { stdout: first_meter }
-  })
-}
-
-// A LAS file with these lines in its ~W and ~C sections. Its first line of ~W is line 4.
-fn las_with(well: Str, curves: Str, rows: Str = "100 30\n101 30\n102 30") -> Text {
-  "~V\nVERS. 2.0 :\n~W\n{well}\n~C\n{curves}\nGR.API :\n~A\n{rows}\n"
-}
-
-fn refused_log(message: Str) -> CommandResult {
-  CommandResult { exit_code: 1, stderr: "welllog: log: {message}\n" }
-}
-
-test "a LAS file in feet isn't read as meters if there's a space before its unit" with scenarios {
-  with_tool(() => {
-    expect pick_sand(las_with("STRT. FT 100 :\nSTOP. FT 102 :", "DEPT. FT :"), vertical)
-      == refused_log(`the depths are in FT, but depth_unit is "m"`)
-  })
-}
-
-test "a STOP with its unit after its number still shows that a LAS file is cut short"
-    with scenarios {
-  with_tool(() => {
-    range = "STRT. 100 FT :\nSTOP. 200 FT :\nSTEP. variable :"
-    write_file("log", las_with(range, "DEPT.   00 001 00 00 : Depth"))
-    write_file("survey", vertical)
-    write_file("team", `{"cutoffs": [{"curve": "GR", "max": 60}], "depth_unit": "ft"}`)
-    expect run_command(inputs) == CommandResult {
-      stdout: """
-        Layer  Top MD  Base MD  Top TVD  Base TVD  Thickness (ft)
-            1  100.00   102.00   100.00    102.00            2.00
-        Total                                                2.00
-
-        """,
-      stderr: "welllog: note: The log's header says that it reaches 200 ft, but its readings stop at 102 ft. Some may be lost.\n",
-    }
-  })
-}
-
-const null_between = "100 30\n101 -99.25\n102 30"
-
-test "a LAS file is refused if its NULL lacks its dot" with scenarios {
-  with_tool(() => {
-    expect pick_sand(las_with("NULL -99.25 : Null value", "DEPT.M :", null_between), vertical)
-      == refused_log("line 4: expected a dot after NULL")
-  })
-}
-
-test "a LAS file is refused if its NULL has its number after the colon" with scenarios {
-  with_tool(() => {
-    log = las_with("WELL. Tern 7 :\nNULL. : -99.25", "DEPT.M :", null_between)
-    expect pick_sand(log, vertical)
-      == refused_log("line 5: NULL is blank, and its number is after the colon")
-  })
-}
-
-const slanted = "MD,INC,AZI\n0,60,10\n500,60,10\n"
-
-test "a LAS file whose DEPTH is vertical is read by its MD" with scenarios {
-  with_tool(() => {
-    log = las_with("", "DEPTH.M : TVD\nMD.M : measured", "100 200 30\n101 202 30\n102 204 30")
-    expect pick_sand(log, slanted) == CommandResult {
-      stdout: """
-        Layer  Top MD  Base MD  Top TVD  Base TVD  Thickness (m)
-            1  200.00   204.00   100.00    102.00           2.00
-        Total                                               2.00
-
-        """,
-    }
-  })
-}
-
-test "a LAS file is refused if its only depths are vertical" with scenarios {
-  with_tool(() => {
-    expect pick_sand(las_with("", "DEPT.M : True Vertical Depth"), slanted)
-      == refused_log("the depths in DEPT are vertical, and no curve gives distance along the hole")
-  })
-}
 
 const two_sands = """
   MD,GR,PHI

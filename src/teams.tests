@@ -10,3 +10,8 @@ pub fn extended(team: Str, settings: Str) -> Text {
 }
 
 pub fn usual_with(settings: Str) -> Text { extended(usual, settings) }
+
+// A config whose one cutoff is a GR of 60 or less.
+pub fn gamma_with(settings: Str) -> Text {
+  extended(`{"cutoffs": [{"curve": "GR", "max": 60}]}`, settings)
+}

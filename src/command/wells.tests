@@ -1,0 +1,46 @@
+// The wells that the tests of several subjects use, and what the tool prints for them.
+import ../teams
+import ./tool { Inputs, LasFile }
+
+const slanted_log = """
+  MD,GR,RT
+  100,90,2
+  101,40,20
+  102,40,30
+  103,160,30
+  104,40,30
+  104.6,40,30
+  105,-999.25,30
+  106,60,10
+  107,50,3000
+  108,50,40
+  """
+
+// At 60 degrees, each vertical depth is half of the measured one.
+pub const slanted = Inputs {
+  log: slanted_log,
+  survey: "MD,INC,AZI\n0,60,0\n200,60,0\n",
+  team: teams.usual,
+}
+
+pub const slanted_table = """
+  Layer  Top MD  Base MD  Top TVD  Base TVD  Thickness (m)
+      1  101.00   102.00    50.50     51.00           0.50
+      2  106.00   108.00    53.00     54.00           1.00
+  Total                                               1.50
+
+  """
+
+// Sand from 1 to 3, with the curves that `slanted`'s team needs, and a null of the file's own.
+pub const sand_las = LasFile {
+  well: "NULL. -1.5 :",
+  curves: "DEPT.M :\nGR. :\nRT. :",
+  rows: "1 30 20\n2 30 20\n3 30 20\n",
+}
+
+pub const layer_from_100_to_101 = """
+  Layer  Top MD  Base MD  Top TVD  Base TVD  Thickness (m)
+      1  100.00   101.00   100.00    101.00           1.00
+  Total                                               1.00
+
+  """
