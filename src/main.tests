@@ -1,5 +1,6 @@
 // These tests run the real main on a simulated machine.
 import server/scenarios { CommandResult, read_file, run_command, start_command, write_file }
+import ./command/wells { sand_log }
 import ./teams
 
 const readings_csv = """
@@ -41,28 +42,6 @@ test "prints or saves the table of layers" with scenarios {
     expect run_command(inputs) == CommandResult { stdout: table }
     expect run_command("{inputs} -o out") == CommandResult {}
     expect read_file("out") == table
-  })
-}
-
-test "says what it assumed and what it left out" with scenarios {
-  with_tool(() => {
-    write_file("survey", "MD,INC,AZI\n0,0,0\n106,90,0\n107,100,0")
-    write_file("log", readings_csv.replace("102,40,30\n", ""))
-    expect run_command(inputs).stderr == """
-      welllog: note: The survey ends at 107 m. Below that, the hole is taken to go straight on.
-      welllog: note: The readings have 1 gap of over 1.5 m (max_gap), which no curve or layer crosses.
-      welllog: note: The hole climbs, so the result leaves out 2 readings at depths that it had already passed.
-
-      """
-  })
-}
-
-test "max_gap lets a layer cross a long step" with scenarios {
-  with_tool(() => {
-    write_file("log", "MD,GR,RT\n1,1,20\n2,1,20\n3,1,20\n9,1,20")
-    expect run_command(inputs).stdout.ends_with(" 1.00\n")
-    write_file("team", teams.usual_with(`"max_gap": 6`))
-    expect run_command(inputs).stdout.ends_with(" 4.00\n")
   })
 }
 
@@ -128,41 +107,7 @@ test "shades the side of the crossing that the config asks for" with scenarios {
   })
 }
 
-// Sand from 1 to 5, with this gamma at 3. The cutoff on gamma has only a max, which any null is
-// under.
-fn total_with_gamma(gamma: Str, header: Str) -> Text {
-  rows = "1,30,20\n2,30,20\n3,{gamma},20\n4,30,20\n5,30,20"
-  write_file("log", header + if header == csv_header { Text(rows) } else { rows.replace(",", " ") })
-  run_command(inputs).stdout.words().last() else panic("there's no table")
-}
-
-const csv_header = "MD,GR,RT\n"
 const las_header = "~W\nNULL. -1.5 :\n~C\nDEPT.M :\nGR. :\nRT. :\n~A\n"
-
-test "no usual null passes a cutoff, even if a LAS file names another" with scenarios {
-  with_tool(() => {
-    for header in [csv_header, las_header] {
-      for null in ["-999.25", "-999", "-999.0", "-9999", "-9999.000", "NaN"] {
-        expect total_with_gamma(null, header) == "1.00"
-      }
-
-      expect total_with_gamma("-998", header) == "2.00"
-    }
-
-    expect total_with_gamma("-1.5", las_header) == "1.00"
-    expect total_with_gamma("-1.5", csv_header) == "2.00"
-  })
-}
-
-test "null_values takes the place of the usual nulls" with scenarios {
-  with_tool(() => {
-    write_file("team", teams.usual_with(`"null_values": [0]`))
-    for header in [csv_header, las_header] {
-      expect total_with_gamma("0", header) == "1.00"
-      expect total_with_gamma("-999", header) == "2.00"
-    }
-  })
-}
 
 test "the output never replaces any of the inputs" with scenarios {
   with_tool(() => {
@@ -186,75 +131,12 @@ test "a well with no good rock has a total of zero, and a chart is named after a
   })
 }
 
-test "a survey that ends at the last reading needs no note" with scenarios {
-  with_tool(() => {
-    write_file("survey", "MD,INC,AZI\n0,60,0\n108,60,0")
-    expect run_command(inputs) == CommandResult { stdout: table }
-  })
-}
-
-test "a survey that starts below the surface gets a note" with scenarios {
-  with_tool(() => {
-    write_file("survey", "MD,INC,AZI\n105,60,0\n200,60,0")
-    expect run_command(inputs).stderr
-      == "welllog: note: The survey starts at 105 m. Above that, the hole is taken to bend evenly from vertical at depth zero.\n"
-  })
-}
-
-test "a survey that has lost stations from either end gives the same layers, or a note"
-    with scenarios {
-  with_tool(() => {
-    stations = ["0,5,0", "50,40,0", "103,45,0", "106,70,0", "110,50,0", "200,60,0"]
-    write_file("survey", "MD,INC,AZI\n{stations.join("\n")}")
-    whole = run_command(inputs)
-    expect whole.exit_code == 0 and whole.stderr == ""
-    for first in 0..stations.size {
-      for last in first..stations.size {
-        write_file("survey", "MD,INC,AZI\n{stations[first..last + 1].join("\n")}")
-        answer = run_command(inputs)
-        expect answer == whole or answer.stderr.starts_with("welllog: note: The survey ")
-      }
-    }
-  })
-}
-
-// Adds a column of text before the others, and one after.
-fn with_other_columns(text: Str, first: Str, last: Str) -> Text {
-  lines = text.lines()
-  "{first},{lines[0]},{last}\n" + lines[1..].map(line => "sand,{line},\"a, b\"").join("\n")
-}
-
-test "other columns in the readings or the survey change nothing, whatever they're called"
-    with scenarios {
-  with_tool(() => {
-    file = each("log", "survey")
-    plain = read_file(file) else panic("it's one of the inputs")
-    names = ["", " ", "Note", "NOTE", "GR2", "TVD"]
-    for first in names {
-      for last in names {
-        write_file(file, with_other_columns(plain, first, last))
-        expect run_command(inputs) == CommandResult { stdout: table }
-      }
-    }
-  })
-}
-
 // Prints the table for a team that wants half a meter with a GR of 60 or less.
 fn pick_sand(log: Str, stations: Str) -> CommandResult {
   write_file("log", log)
   write_file("survey", stations)
   write_file("team", `{"cutoffs": [{"curve": "GR", "max": 60}], "min_thickness": 0.5}`)
   run_command(inputs)
-}
-
-// Even readings, which are of sand apart from those at the depths in `shale`.
-fn sand_log(from: Int, to: Int, step: Int, shale: [Int] = []) -> Text {
-  var log = "MD,GR\n"
-  for depth in from..=to by step {
-    log.add("{depth},{if shale.has(depth) { 90 } else { 30 }}\n")
-  }
-
-  log
 }
 
 const kickoff = "MD,INC,AZI\n0,0,0\n1000,0,0\n"
@@ -337,111 +219,6 @@ test "the first pass decides a depth, even if the hole later finds good rock the
 }
 
 const vertical = "MD,INC,AZI\n0,0,0\n200,0,0\n"
-
-test "a value in a layer that looks like a null gets a note, and the layer stays" with scenarios {
-  with_tool(() => {
-    expect pick_sand("MD,GR\n100,30\n101,-999.99\n102,30\n103,90\n", vertical) == CommandResult {
-      stdout: """
-        Layer  Top MD  Base MD  Top TVD  Base TVD  Thickness (m)
-            1  100.00   102.00   100.00    102.00           2.00
-        Total                                               2.00
-
-        """,
-      stderr: "welllog: note: GR is -999.99 in a layer, at MD 101 m. If that means missing, list it in null_values.\n",
-    }
-  })
-}
-
-test "each curve that has a cutoff but no min gets one note about nulls" with scenarios {
-  with_tool(() => {
-    write_file("log", "MD,GR,RT,SP\n1,30,-2000,-1000\n2,-1500,-3000,-1000\n3,-1600,20,-1000")
-    cases: List<(Text, List<Text>)> = [
-      (`{"curve": "GR", "max": 60}`, ["GR is -1500"]),
-      (`{"curve": "RT"}, {"curve": "GR", "max": 60}`, ["RT is -2000", "GR is -1500"]),
-      (`{"curve": "gr", "max": 60}, {"curve": "GR", "max": 70}`, ["GR is -1500"]),
-      (`{"curve": "GR", "min": -5000}, {"curve": "RT", "max": 60}`, ["RT is -2000"]),
-      (`{"curve": "GR", "max": 60}, {"curve": "gr", "min": -5000}`, []),
-    ]
-    tracks = `[{"curves": [{"curve": "SP", "left": 0, "right": 1}]}]`
-    for (cutoffs, expected) in cases {
-      write_file("team", "\{\"cutoffs\": [{cutoffs}], \"tracks\": {tracks}}")
-      answer = run_command(inputs)
-      expect answer.stdout.ends_with(" 1.00\n")
-      expect answer.stderr.lines().map(line => Text(line.cut_text(" in a layer").0))
-        == expected.map(start => "welllog: note: {start}")
-    }
-  })
-}
-
-const azimuth_note = "welllog: note: The survey has no azimuth column (AZI), so the hole is taken to keep one bearing.\n"
-
-const one_meter = """
-  Layer  Top MD  Base MD  Top TVD  Base TVD  Thickness (m)
-      1  100.00   102.00    50.00     51.00           1.00
-  Total                                               1.00
-
-  """
-
-test "a survey with no known azimuth column keeps one bearing, with a note" with scenarios {
-  with_tool(() => {
-    expect pick_sand(sand_log(100, 102, 1), "MD,INC,AZI_GRID\n0,60,10\n200,60,80\n")
-      == CommandResult { stdout: one_meter, stderr: azimuth_note }
-  })
-}
-
-test "whatever the azimuths are called, they're used, or don't matter, or there's a note"
-    with scenarios {
-  with_tool(() => {
-    (name, is_known) = each(("azimuth", true), ("AZM", true), ("Bearing", false), ("", false))
-    for tilts in [[0, 0, 0], [1, 0, 0], [0, 40, 0], [0, 0, 1], [60, 60, 60]] {
-      rows = "0,{tilts[0]},10\n101,{tilts[1]},80\n200,{tilts[2]},170"
-      known = pick_sand(sand_log(100, 102, 1), "MD,INC,AZI\n{rows}")
-      answer = pick_sand(sand_log(100, 102, 1), "MD,INC,{name}\n{rows}")
-      expect known.exit_code == 0 and known.stderr == ""
-      if is_known or tilts.all(tilt => tilt == 0) {
-        expect answer == known
-      } else {
-        expect answer.exit_code == 0 and answer.stderr == azimuth_note
-      }
-    }
-  })
-}
-
-test "a spreadsheet's rows of only commas are skipped" with scenarios {
-  with_tool(() => {
-    log = "MD,GR\n100,30\n101,30\n,\n102,30\n,\n"
-    expect pick_sand(log, "MD,INC,AZI_GRID\n0,60,10\n200,60,80\n,,\n")
-      == CommandResult { stdout: one_meter, stderr: azimuth_note }
-  })
-}
-
-test "a blank row changes nothing, anywhere in the readings or the survey" with scenarios {
-  with_tool(() => {
-    file = each("log", "survey")
-    plain = read_file(file) else panic("it's one of the inputs")
-    for blank in [",,", ",", ",,,,", " ,\t, ", `"",""," "`, " ", ",,\r"] {
-      for at in 0..=plain.lines().size {
-        var lines = plain.lines()
-        lines.insert(at, blank)
-        write_file(file, lines.join("\n") + "\n")
-        expect run_command(inputs) == CommandResult { stdout: table }
-      }
-    }
-  })
-}
-
-test "a row with a value but no depth is refused, even if that value isn't wanted" with scenarios {
-  with_tool(() => {
-    (file, header) = each(("log", "MD,GR,RT,Note"), ("survey", "MD,INC,AZI,Note"))
-    for row in [",1,,", ",,1,", " ,,,sand"] {
-      write_file(file, "{header}\n1,1,1,\n{row}\n2,1,1,")
-      expect run_command(inputs) == CommandResult {
-        exit_code: 1,
-        stderr: "welllog: {file}: line 3: the depth is \"\", which isn't a number\n",
-      }
-    }
-  })
-}
 
 const first_meter = """
   Layer  Top MD  Base MD  Top TVD  Base TVD  Thickness (m)

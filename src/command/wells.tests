@@ -38,9 +38,29 @@ pub const sand_las = LasFile {
   rows: "1 30 20\n2 30 20\n3 30 20\n",
 }
 
+// Each of these tables has one layer, and is named by its vertical depths.
 pub const layer_from_100_to_101 = """
   Layer  Top MD  Base MD  Top TVD  Base TVD  Thickness (m)
       1  100.00   101.00   100.00    101.00           1.00
   Total                                               1.00
 
   """
+
+pub const layer_from_50_to_51 = """
+  Layer  Top MD  Base MD  Top TVD  Base TVD  Thickness (m)
+      1  100.00   102.00    50.00     51.00           1.00
+  Total                                               1.00
+
+  """
+
+// Even readings, which are of sand apart from those at the depths in `shale`.
+pub fn sand_log(from: Int, to: Int, step: Int, shale: [Int] = []) -> Text {
+  var log = "MD,GR\n"
+  for depth in from..=to by step {
+    log.add("{depth},{if shale.has(depth) { 90 } else { 30 }}\n")
+  }
+
+  log
+}
+
+pub const azimuth_note = "welllog: note: The survey has no azimuth column (AZI), so the hole is taken to keep one bearing.\n"
