@@ -1,6 +1,6 @@
 // These tests run the real main on a simulated machine.
 import server/scenarios { CommandResult, read_file, run_command, start_command, write_file }
-import ./command/wells { sand_log }
+import ./command/wells { phi_heading, rising }
 import ./teams
 
 const readings_csv = """
@@ -130,95 +130,6 @@ test "a well with no good rock has a total of zero, and a chart is named after a
     expect drawn.contains("<title>Tern 7</title>")
   })
 }
-
-// Prints the table for a team that wants half a meter with a GR of 60 or less.
-fn pick_sand(log: Str, stations: Str) -> CommandResult {
-  write_file("log", log)
-  write_file("survey", stations)
-  write_file("team", `{"cutoffs": [{"curve": "GR", "max": 60}], "min_thickness": 0.5}`)
-  run_command(inputs)
-}
-
-const kickoff = "MD,INC,AZI\n0,0,0\n1000,0,0\n"
-const rising = "{kickoff}1100,120,0\n1200,120,0\n"
-
-fn climbing_note(count: Int) -> Text {
-  "welllog: note: The hole climbs, so the result leaves out {count} readings at depths that it had already passed.\n"
-}
-
-test "a log of a rising stretch has its layers, from the shallowest" with scenarios {
-  with_tool(() => {
-    expect pick_sand(sand_log(1100, 1114, 2, shale: [1106]), rising) == CommandResult {
-      stdout: """
-        Layer   Top MD  Base MD  Top TVD  Base TVD  Thickness (m)
-            1  1114.00  1108.00  1034.35   1037.35           3.00
-            2  1104.00  1100.00  1039.35   1041.35           2.00
-        Total                                                5.00
-
-        """,
-    }
-  })
-}
-
-test "a hole that rises and falls in one sand has one layer" with scenarios {
-  with_tool(() => {
-    stations = "1100,90,0\n1110,87,0\n1130,92,0\n1150,87,0\n1170,92,0\n1190,87,0\n1200,90,0\n"
-    answer = pick_sand(sand_log(1100, 1200, 5), kickoff + stations)
-    expect answer.exit_code == 0 and answer.stderr.contains("climbs")
-    expect answer.stdout == """
-      Layer   Top MD  Base MD  Top TVD  Base TVD  Thickness (m)
-          1  1100.00  1200.00  1063.66   1064.88           1.22
-      Total                                                1.22
-
-      """
-  })
-}
-
-test "a bad reading splits a layer even if it's left out" with scenarios {
-  with_tool(() => {
-    stations = "1100,90,0\n1110,80,0\n1130,97,0\n1150,80,0\n1170,80,0\n"
-    answer = pick_sand(sand_log(1100, 1160, 5, shale: [1130]), kickoff + stations)
-    expect answer.exit_code == 0 and answer.stderr.contains("climbs")
-    expect answer.stdout == """
-      Layer   Top MD  Base MD  Top TVD  Base TVD  Thickness (m)
-          1  1100.00  1120.00  1063.66   1065.53           1.87
-          2  1150.00  1160.00  1065.58   1067.31           1.73
-      Total                                                3.60
-
-      """
-  })
-}
-
-test "a hole that turns up past its first reading has one layer, if all of it is good"
-    with scenarios {
-  with_tool(() => {
-    expect pick_sand(sand_log(1061, 1106, 5), rising) == CommandResult {
-      stdout: """
-        Layer   Top MD  Base MD  Top TVD  Base TVD  Thickness (m)
-            1  1106.00  1076.00  1038.35   1047.74           9.39
-        Total                                                9.39
-
-        """,
-      stderr: climbing_note(2),
-    }
-  })
-}
-
-test "the first pass decides a depth, even if the hole later finds good rock there" with scenarios {
-  with_tool(() => {
-    expect pick_sand(sand_log(1061, 1106, 5, shale: [1061, 1066]), rising) == CommandResult {
-      stdout: """
-        Layer   Top MD  Base MD  Top TVD  Base TVD  Thickness (m)
-            1  1106.00  1091.00  1038.35   1045.09           6.74
-        Total                                                6.74
-
-        """,
-      stderr: climbing_note(2),
-    }
-  })
-}
-
-const vertical = "MD,INC,AZI\n0,0,0\n200,0,0\n"
 
 const first_meter = """
   Layer  Top MD  Base MD  Top TVD  Base TVD  Thickness (m)
@@ -353,8 +264,6 @@ test "a mistake in the tops is refused with its line" with scenarios {
   })
 }
 
-const phi_heading = "Well,Zone,Top TVD,Base TVD,Gross (m),Logged (m),Net (m),N/G,PHI"
-
 test "a top that cuts a layer and a step gives each zone its part" with scenarios {
   with_tool(() => {
     expect run_with_tops("--zones") == CommandResult {
@@ -387,29 +296,6 @@ test "means are weighted by vertical thickness, and headed as they're spelled" w
       Tern 7,Total,100.00,108.00,8.00,8.00,6.00,0.750,0.2333,30.0000
 
       """
-  })
-}
-
-test "zones go by vertical depth where the hole climbs" with scenarios {
-  with_tool(() => {
-    answer = run_with_tops(
-      "--zones",
-      log: "MD,GR,PHI\n1100,30,0.1\n1102,30,0.1\n1104,30,0.2\n1106,90,0\n1108,30,0.3\n1110,30,0.3\n1112,30,0.2\n1114,30,0.2\n",
-      stations: rising,
-      settings: `"min_thickness": 0.5, "averages": ["PHI"]`,
-      tops_csv: "NAME,MD\nLower,1102\nUpper,1112\n",
-    )
-    expect answer == CommandResult {
-      stdout: """
-        {phi_heading}
-        log.csv,(above),1034.35,1035.35,1.00,1.00,1.00,1.000,0.2000
-        log.csv,Upper,1035.35,1040.35,5.00,5.00,3.00,0.600,0.2333
-        log.csv,Lower,1040.35,1041.35,1.00,1.00,1.00,1.000,0.1000
-        log.csv,Total,1034.35,1041.35,7.00,7.00,5.00,0.714,0.2000
-
-        """,
-      stderr: early_rock_note("Lower"),
-    }
   })
 }
 
@@ -678,48 +564,5 @@ test "a zone is charted only if it has readings" with scenarios {
     expect run_on_four_sands("--only Thin --table", thin).stdout.ends_with(" 0.60\n")
     expect run_on_four_sands("--only Rest", thin).stdout
       .contains(">Total 3.20 m in 3 qualifying layers<")
-  })
-}
-
-fn early_rock_note(name: Str) -> Text {
-  "welllog: note: The top \"{name}\" is shallower than a reading before it along the hole. Zones go by vertical depth, so its zone may hold rock logged before it.\n"
-}
-
-fn run_on_lateral(
-  flags: Str,
-  tops_csv: Str = "NAME,MD\nCap,1300\nSand,1400\nRoof,1900\n",
-) -> CommandResult {
-  run_with_tops(
-    flags,
-    log: sand_log(1300, 2000, 100),
-    stations: "{kickoff}1500,90,0\n1600,92,0\n2500,92,0\n",
-    settings: `"tracks": [{"curves": [{"curve": "GR", "left": 0, "right": 150}]}]`,
-    tops_csv: tops_csv,
-  )
-}
-
-test "a top that's picked where the hole has climbed back keeps its figures, and gets a note"
-    with scenarios {
-  with_tool(() => {
-    expect run_on_lateral("--zones") == CommandResult {
-      stdout: """
-        Well,Zone,Top TVD,Base TVD,Gross (m),Logged (m),Net (m),N/G
-        log.csv,Cap,1257.52,1302.73,45.21,45.21,45.21,1.000
-        log.csv,Sand,1302.73,1306.09,3.36,3.36,3.36,1.000
-        log.csv,Roof,1306.09,1318.31,12.22,12.22,12.22,1.000
-        log.csv,Total,1257.52,1318.31,60.79,60.79,60.79,1.000
-
-        """,
-      stderr: climbing_note(5) + early_rock_note("Roof"),
-    }
-  })
-}
-
-test "the note on such a top goes with each kind of output, but not with a top given by TVD"
-    with scenarios {
-  with_tool(() => {
-    flags = "{each("", "--table", "--zones")} {each("", "--only Cap")}"
-    expect run_on_lateral(flags).stderr == climbing_note(5) + early_rock_note("Roof")
-    expect run_on_lateral(flags, "NAME,TVD\nCap,1257.52\nRoof,1306.09").stderr == climbing_note(5)
   })
 }

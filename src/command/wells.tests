@@ -64,3 +64,10 @@ pub fn sand_log(from: Int, to: Int, step: Int, shale: [Int] = []) -> Text {
 }
 
 pub const azimuth_note = "welllog: note: The survey has no azimuth column (AZI), so the hole is taken to keep one bearing.\n"
+
+pub const kickoff = "MD,INC,AZI\n0,0,0\n1000,0,0\n"
+
+// The hole is deepest at MD 1075, and then climbs.
+pub const rising = "{kickoff}1100,120,0\n1200,120,0\n"
+
+pub const phi_heading = "Well,Zone,Top TVD,Base TVD,Gross (m),Logged (m),Net (m),N/G,PHI"
