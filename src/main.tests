@@ -1,6 +1,6 @@
 // These tests run the real main on a simulated machine.
 import server/scenarios { CommandResult, read_file, run_command, start_command, write_file }
-import ./command/wells { phi_heading, rising }
+import ./command/wells { phi_heading, rising, two_sands }
 import ./teams
 
 const readings_csv = """
@@ -138,28 +138,12 @@ const first_meter = """
 
   """
 
-const two_sands = """
-  MD,GR,PHI
-  100,30,0.10
-  101,30,0.20
-  102,90,0.05
-  103,30,0.20
-  104,30,0.24
-  105,30,0.30
-  106,30,0.10
-  107,90,0.05
-  108,30,0.3
-  108.5,30,0.3
-  109,90,0.05
-  110,90,0.05
-  """
-
 const two_tops = "NAME,MD\nTarbert,102\nNess,105.75\n"
 
 // The team wants a GR of 60 or less, and has these other `settings`.
 fn run_with_tops(
   flags: Str,
-  log: Str = two_sands,
+  log: Str = two_sands.log,
   stations: Str = "MD,INC,AZI\n0,0,0\n500,0,0\n",
   settings: Str = `"min_thickness": 1, "averages": ["PHI"]`,
   tops_csv: Str = two_tops,
@@ -171,77 +155,11 @@ fn run_with_tops(
   run_command("log.csv -s survey -c team --tops tops {flags}")
 }
 
-test "tops don't change the table of layers" with scenarios {
-  with_tool(() => {
-    expect run_with_tops("--table") == CommandResult {
-      stdout: """
-        Layer  Top MD  Base MD  Top TVD  Base TVD  Thickness (m)
-            1  100.00   101.00   100.00    101.00           1.00
-            2  103.00   106.00   103.00    106.00           3.00
-        Total                                               4.00
-
-        """,
-    }
-  })
-}
-
-test "a top past the survey's end gets that note once, if it's an MD" with scenarios {
-  with_tool(() => {
-    note =
-      "welllog: note: The survey ends at 500 m. Below that, the hole is taken to go straight on.\n"
-    expect run_with_tops("--table", tops_csv: "NAME,MD\nA,501\nB,502\nC,1").stderr == note
-    expect run_with_tops("--table", "MD,GR,PHI\n600,1,1", tops_csv: "NAME,MD\nA,501").stderr == note
-    expect run_with_tops("--table", tops_csv: "NAME,MD\nA,500").stderr == ""
-    expect run_with_tops("--table", tops_csv: "NAME,TVD\nA,501").stderr == ""
-  })
-}
-
 test "the output never replaces the tops" with scenarios {
   with_tool(() => {
     expect run_with_tops("--table -o ./tops")
       == CommandResult { exit_code: 2, stderr: "welllog: --out is one of the inputs\n" }
     expect read_file("tops") == two_tops
-  })
-}
-
-test "tops may be above the readings, below them or at one depth" with scenarios {
-  with_tool(() => {
-    answer = run_with_tops(
-      "--zones",
-      log: "MD,GR\n100,30\n101,30\n102,90\n103,90\n",
-      stations: "MD,INC,AZI\n0,0,0\n150,0,0\n",
-      settings: `"depth_unit": "ft"`,
-      tops_csv: "NAME,MD\nChalk,50\nShale,90\nPinched,101.5\nLime,101.5\nBasement,200\n",
-    )
-    expect answer.exit_code == 0 and answer.stderr.contains("survey ends")
-    expect answer.stdout == """
-      Well,Zone,Top TVD,Base TVD,Gross (ft),Logged (ft),Net (ft),N/G
-      log.csv,Chalk,50.00,90.00,40.00,0.00,0.00,
-      log.csv,Shale,90.00,101.50,11.50,1.50,1.00,0.667
-      log.csv,Pinched,101.50,101.50,0.00,0.00,0.00,
-      log.csv,Lime,101.50,200.00,98.50,1.50,0.00,0.000
-      log.csv,Basement,200.00,200.00,0.00,0.00,0.00,
-      log.csv,Total,50.00,200.00,150.00,3.00,1.00,0.333
-
-      """
-  })
-}
-
-test "N/G rounds a half up, and a cell is quoted only if it has to be" with scenarios {
-  with_tool(() => {
-    answer = run_with_tops(
-      "--zones --title =7,b",
-      log: "MD,GR\n0,30\n1,30\n16,90",
-      settings: `"max_gap": 15`,
-      tops_csv: "NAME,TVD\n\"A \"\"1\"\"\",0\n-B; 'x',16\n\"C\nD\",16",
-    )
-    expect answer.stdout.lines()[1..] == [
-      `"=7,b","A ""1""",0.00,16.00,16.00,16.00,1.00,0.063`,
-      `"=7,b",-B; 'x',16.00,16.00,0.00,0.00,0.00,`,
-      `"=7,b","C`,
-      `D",16.00,16.00,0.00,0.00,0.00,`,
-      `"=7,b",Total,0.00,16.00,16.00,16.00,1.00,0.063`,
-    ]
   })
 }
 
@@ -251,142 +169,6 @@ test "--zones needs --tops, and doesn't go with --table" with scenarios {
     expect alone.exit_code == 2 and alone.stderr.contains("--zones needs --tops")
     both = run_with_tops("--zones --table")
     expect both.exit_code == 2 and both.stderr.contains("--zones can't be used with --table")
-  })
-}
-
-test "a mistake in the tops is refused with its line" with scenarios {
-  with_tool(() => {
-    tops_csv = "NAME,MD\nNess,102\nEtive,104\nNESS,106\n"
-    expect run_with_tops(each("--zones", "--table"), tops_csv: tops_csv) == CommandResult {
-      exit_code: 1,
-      stderr: "welllog: tops: line 4: the name \"NESS\" is repeated\n",
-    }
-  })
-}
-
-test "a top that cuts a layer and a step gives each zone its part" with scenarios {
-  with_tool(() => {
-    expect run_with_tops("--zones") == CommandResult {
-      stdout: """
-        {phi_heading}
-        log.csv,(above),100.00,102.00,2.00,2.00,1.00,0.500,0.1500
-        log.csv,Tarbert,102.00,105.75,3.75,3.75,2.75,0.733,0.2327
-        log.csv,Ness,105.75,110.00,4.25,4.25,0.25,0.059,0.2000
-        log.csv,Total,100.00,110.00,10.00,10.00,4.00,0.400,0.2100
-
-        """,
-    }
-  })
-}
-
-test "means are weighted by vertical thickness, and headed as they're spelled" with scenarios {
-  with_tool(() => {
-    answer = run_with_tops(
-      `--zones --title "Tern 7"`,
-      log: "MD,GR,PHI\n200,30,0.10\n202,30,0.10\n204,30,0.30\n210,30,0.30\n212,90,0.02\n214,30,0.2\n216,30,0.2\n",
-      stations: "MD,INC,AZI\n0,60,10\n215,60,10\n",
-      settings: `"max_gap": 6, "averages": ["phi", "GR"]`,
-      tops_csv: "Name,TVD,MD,Picker\n\"Etive, lower\",1,206.01,x\n,,,\nRannoch,2,213,x\nEtive,3,200,x\n",
-    )
-    expect answer.exit_code == 0 and answer.stdout == """
-      Well,Zone,Top TVD,Base TVD,Gross (m),Logged (m),Net (m),N/G,phi,GR
-      Tern 7,Etive,100.00,103.01,3.01,3.01,3.01,1.000,0.2003,30.0000
-      Tern 7,"Etive, lower",103.01,106.50,3.49,3.49,1.99,0.570,0.3000,30.0000
-      Tern 7,Rannoch,106.50,108.00,1.50,1.50,1.00,0.667,0.2000,30.0000
-      Tern 7,Total,100.00,108.00,8.00,8.00,6.00,0.750,0.2333,30.0000
-
-      """
-  })
-}
-
-test "an averaged curve must be in the readings" with scenarios {
-  with_tool(() => {
-    expect run_with_tops(each("--zones", "--table"), log: "MD,GR\n1,30") == CommandResult {
-      exit_code: 1,
-      stderr: "welllog: log.csv: no column is named PHI. The columns are: MD, GR\n",
-    }
-  })
-}
-
-test "a mean of huge values is still a number" with scenarios {
-  with_tool(() => {
-    answer = run_with_tops("--zones", log: "MD,GR,PHI\n1,30,1e308\n9,30,1e308")
-    expect answer.stdout.trim().cut_last(',').1?.to_float() == 1e308
-  })
-}
-
-fn skipped_note(curves: Str) -> Text {
-  "welllog: note: Some net rock is left out of the means of {curves}, where values are missing.\n"
-}
-
-test "missing data isn't logged, and a step with an end missing stays in Net" with scenarios {
-  with_tool(() => {
-    answer = run_with_tops(
-      "--zones",
-      log: "MD,GR,PHI\n100,30,0.2\n101,30,0.3\n102,30,\n103,30,0.1\n104,,0.1\n105,90,0.1\n106,90,0.1\n110,30,\n111,30,-999.25\n112,90,0.1\n",
-      settings: `"averages": ["PHI"]`,
-      tops_csv: "NAME,MD\nA,100\nB,108\n",
-    )
-    expect answer.exit_code == 0 and answer.stderr.ends_with(skipped_note("PHI"))
-    expect answer.stdout == """
-      {phi_heading}
-      log.csv,A,100.00,108.00,8.00,4.00,3.00,0.750,0.2500
-      log.csv,B,108.00,112.00,4.00,2.00,1.00,0.500,
-      log.csv,Total,100.00,112.00,12.00,6.00,4.00,0.667,0.2500
-
-      """
-  })
-}
-
-test "one note names all of the curves whose means skip net rock" with scenarios {
-  with_tool(() => {
-    log = "MD,GR,A,B,C\n1,30,,1,1\n2,30,1,1,1\n3,30,1,1,\n4,90,1,,1"
-    settings = `"averages": ["c", "B", "A", "GR", "A"]`
-    expect run_with_tops("--zones", log, settings: settings).stderr == skipped_note("c, A")
-  })
-}
-
-test "an averaged value that looks like a null gets a note, and stays in the mean" with scenarios {
-  with_tool(() => {
-    answer = run_with_tops(
-      "--zones",
-      log: "MD,GR,PHI\n100,30,0.2\n101,30,-1000\n102,30,0.2\n103,90,0.2\n",
-      settings: `"averages": ["PHI"]`,
-      tops_csv: "NAME,TVD\nA,100\n",
-    )
-    expect answer == CommandResult {
-      stdout: """
-        {phi_heading}
-        log.csv,A,100.00,103.00,3.00,3.00,2.00,0.667,-499.9000
-        log.csv,Total,100.00,103.00,3.00,3.00,2.00,0.667,-499.9000
-
-        """,
-      stderr: "welllog: note: PHI is -1000 in a layer, at MD 101 m. If that means missing, list it in null_values.\n",
-    }
-  })
-}
-
-test "an averaged curve gets its notes only where means are shown, and none on nulls if it has a min"
-    with scenarios {
-  with_tool(() => {
-    write_file("log", "MD,GR,RT,PHI\n1,-1001,-1002,-1003\n2,30,20,0.2\n3,30,20,")
-    write_file("tops", two_tops)
-    write_file(
-      "team",
-      teams.usual_with(`"averages": ["phi", "rt", "gr"]`).replace(`"min": 10`, `"min": -5000`),
-    )
-    (flags, is_shown) = each(
-      ("--tops tops --zones", true),
-      ("--tops tops", true),
-      ("--tops tops --table", false),
-      ("--table", false),
-      ("", false),
-    )
-    notes = run_command("{chart_inputs} {flags}").stderr
-    expect notes.lines().size == if is_shown { 3 } else { 1 }
-    expect notes.contains("GR is -1001")
-    expect notes.contains("PHI is -1003") == is_shown
-    expect notes.contains(skipped_note("phi")) == is_shown
   })
 }
 

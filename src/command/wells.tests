@@ -71,3 +71,26 @@ pub const kickoff = "MD,INC,AZI\n0,0,0\n1000,0,0\n"
 pub const rising = "{kickoff}1100,120,0\n1200,120,0\n"
 
 pub const phi_heading = "Well,Zone,Top TVD,Base TVD,Gross (m),Logged (m),Net (m),N/G,PHI"
+
+const two_sands_log = """
+  MD,GR,PHI
+  100,30,0.10
+  101,30,0.20
+  102,90,0.05
+  103,30,0.20
+  104,30,0.24
+  105,30,0.30
+  106,30,0.10
+  107,90,0.05
+  108,30,0.3
+  108.5,30,0.3
+  109,90,0.05
+  110,90,0.05
+  """
+
+// Ness begins inside the second sand, and between two of its readings.
+pub const two_sands = Inputs {
+  log: two_sands_log,
+  team: teams.gamma_with(`"min_thickness": 1, "averages": ["PHI"]`),
+  tops: "NAME,MD\nTarbert,102\nNess,105.75\n",
+}
