@@ -271,6 +271,17 @@ test "other lines are let be, even if they begin like one that needs its dot" {
   expect read_both(with_line(line)) == read_both(sample)
 }
 
+// The owner has settled these, and README.md gives them as limits.
+test "a NULL or a unit that's written in one of these ways isn't seen" {
+  line = each("NULL. : 45.5 (null)", "NULL.=45.5 :", "STRT. 100FT :")
+  expect read_both(with_line(line)) == read_both(sample)
+}
+
+test "a version 1.2 well name is just what follows the last colon" {
+  text = sample.replace("2.0 :", "1.2 :").replace("Tern 7: Well", "WELL: Tern 7: ST2")
+  expect read_both(text).well_name == "ST2"
+}
+
 table Description | text: Text                       | says_vertical: Bool {
   blank           | ""                               | false
   measured        | "Measured depth"                 | false

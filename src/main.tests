@@ -90,10 +90,10 @@ test "each kind of failure has its exit code, and leaves the files alone" with s
 
 test "the output never replaces any of the inputs" with scenarios {
   with_tool(() => {
-    arguments = slanted.write()
+    (arguments, flags) = (slanted.write(), each("", "--table"))
     for name in ["log.csv", "survey", "team"] {
       before = read_file(name)
-      expect run_command("{arguments} -o {name}") == output_is_input
+      expect run_command("{arguments} {flags} -o {name}") == output_is_input
       expect read_file(name) == before
     }
   })

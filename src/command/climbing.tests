@@ -84,6 +84,27 @@ test "the first pass decides a depth, even if the hole later finds good rock the
   })
 }
 
+test "a cut's MD is blank where the hole climbed past it" with scenarios {
+  with_tool(() => {
+    inputs = Inputs {
+      log: sand_log(1061, 1106, 5),
+      survey: rising,
+      team: teams.gamma,
+      tops: "NAME,TVD\nUpper,1030\nLower,1045.4\n",
+    }
+
+    expect inputs.run("--only Lower --table") == CommandResult {
+      stdout: """
+        Layer  Top MD  Base MD  Top TVD  Base TVD  Thickness (m)
+            1          1076.00  1045.40   1047.74           2.34
+        Total                                               2.34
+
+        """,
+      stderr: climbing_note(2),
+    }
+  })
+}
+
 fn early_rock_note(name: Str) -> Text {
   "welllog: note: The top \"{name}\" is shallower than a reading before it along the hole. Zones go by vertical depth, so its zone may hold rock logged before it.\n"
 }

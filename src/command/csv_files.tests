@@ -1,4 +1,4 @@
-// What the readings and the survey may have in them as CSV, besides their data.
+// The readings and the survey as CSV: other columns, blank rows and rows that are refused.
 import server/scenarios { CommandResult, read_file, run_command, write_file }
 import ../main { with_tool }
 import ./tool { Inputs, refused }
@@ -58,5 +58,12 @@ test "a row with a value but no depth is refused, even if that value isn't wante
       expect run_command("{arguments} --table")
         == refused(file, `line 3: the depth is "", which isn't a number`)
     }
+  })
+}
+
+test "a reading that's out of order is refused with its line" with scenarios {
+  with_tool(() => {
+    expect Inputs { log: "MD,GR\n100,30\n102,30\n101,30\n" }.run("--table")
+      == refused("log.csv", "line 4: the depth is out of order")
   })
 }

@@ -45,6 +45,21 @@ test "a survey that starts below the surface gets a note" with scenarios {
   })
 }
 
+test "the hole bends evenly to a late first station, under the survey's other column names"
+    with scenarios {
+  with_tool(() => {
+    survey = "Depth,INCL,Azimuth\n200,90,45\n300,90,45\n"
+    answer = Inputs { log: sand_log(100, 200, 50), survey, team: teams.gamma }.run("--table")
+    expect answer.exit_code == 0 and answer.stderr.contains("starts at 200")
+    expect answer.stdout == """
+      Layer  Top MD  Base MD  Top TVD  Base TVD  Thickness (m)
+          1  100.00   200.00    90.03    127.32          37.29
+      Total                                              37.29
+
+      """
+  })
+}
+
 test "a survey that has lost stations from either end gives the same layers, or a note"
     with scenarios {
   with_tool(() => {

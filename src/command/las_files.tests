@@ -3,7 +3,7 @@ import server/scenarios { CommandResult, run_command, write_file }
 import ../main { with_tool }
 import ../teams
 import ./tool { Inputs, LasFile, refused }
-import ./wells { layer_from_100_to_101, sand_las, slanted, slanted_table }
+import ./wells { at_60_degrees, layer_from_100_to_101, sand_las, slanted, slanted_table }
 
 test "reads LAS with a byte-order mark and Latin-1, if its depths are in the team's unit"
     with scenarios {
@@ -197,8 +197,6 @@ test "a LAS file with both DEPT and MD is read by the first" with scenarios {
   })
 }
 
-const at_60_degrees = "MD,INC,AZI\n0,60,10\n500,60,10\n"
-
 test "a LAS file whose DEPTH is vertical is read by its MD" with scenarios {
   with_tool(() => {
     file = LasFile {
@@ -224,5 +222,55 @@ test "a LAS file is refused if its only depths are vertical" with scenarios {
       "log.csv",
       "the depths in DEPT are vertical, and no curve gives distance along the hole",
     )
+  })
+}
+
+test "a wrapped LAS 1.2 file that was logged upward in feet is summed up under its well's name"
+    with scenarios {
+  with_tool(() => {
+    file = LasFile {
+      version: "VERS. 1.2 :\nWRAP. YES :",
+      well: "STRT.F 105 :\nSTOP.F 100 :\nNULL. -1.5 :\nWELL. WELL: Tern 7",
+      curves: "DEPT.F :\nGR.API :\nPHI. :",
+      rows: "105\n30 0.3\n104\n30 0.1\n103\n-1.5 0.1\n102\n40 0.24\n101\n40 0.2\n100\n40 0.1\n",
+    }
+
+    team = teams.gamma_with(`"depth_unit": "ft", "averages": ["PHI"]`)
+    inputs = Inputs { log: file.text(), team, tops: "NAME,MD\nNess,100\nEtive,103\n" }
+    expect inputs.run("--zones") == CommandResult {
+      stdout: """
+        Well,Zone,Top TVD,Base TVD,Gross (ft),Logged (ft),Net (ft),N/G,PHI
+        Tern 7,Ness,100.00,103.00,3.00,2.00,2.00,1.000,0.1850
+        Tern 7,Etive,103.00,105.00,2.00,1.00,1.00,1.000,0.2000
+        Tern 7,Total,100.00,105.00,5.00,3.00,3.00,1.000,0.1900
+
+        """,
+    }
+  })
+}
+
+test "a second colon is part of a well's name, but of the description of a depth" with scenarios {
+  with_tool(() => {
+    file = LasFile {
+      well: "WELL. Tern 7: ST2 : Well\nSTEP. 2 : once in FT : now metric\nSTOP_DATE 2020.01 :",
+      curves: "DEPTH.FT : Vertical depth: from the floor\nMD. M : measured\nGR.API :",
+      rows: "328.1 200 30\n331.4 202 30\n334.6 204 30\n",
+    }
+
+    inputs = Inputs {
+      log: file.text(),
+      survey: at_60_degrees,
+      team: teams.gamma,
+      tops: "NAME,MD\nNess,200\n",
+    }
+
+    expect inputs.run("--zones") == CommandResult {
+      stdout: """
+        Well,Zone,Top TVD,Base TVD,Gross (m),Logged (m),Net (m),N/G
+        Tern 7: ST2,Ness,100.00,102.00,2.00,2.00,2.00,1.000
+        Tern 7: ST2,Total,100.00,102.00,2.00,2.00,2.00,1.000
+
+        """,
+    }
   })
 }

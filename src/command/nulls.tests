@@ -83,3 +83,36 @@ test "each curve that has a cutoff but no min gets one note about nulls" with sc
     }
   })
 }
+
+test "a curve with no limits only has to be present, by the team's own nulls" with scenarios {
+  with_tool(() => {
+    log = """
+      MD,RHOB,CALI
+      100.0,2,8
+      100.5,2.2,-999
+      101.0,2.4,8
+      101.5,2.41,8
+      102.0,2.2,8
+      102.5,2.2,8
+      103.0,2.2,0
+      103.5,2.2,8
+      104.0,2.2,8
+      104.5,2.2,8
+      105.0,2.2,8
+      """
+    team = """
+      \{"cutoffs": [\{"curve": "RHOB", "min": 2, "max": 2.4}, \{"curve": "CALI"}],
+       "null_values": [0], "min_thickness": 1}
+      """
+    expect Inputs { log, team }.run("--table") == CommandResult {
+      stdout: """
+        Layer  Top MD  Base MD  Top TVD  Base TVD  Thickness (m)
+            1  100.00   101.00   100.00    101.00           1.00
+            2  103.50   105.00   103.50    105.00           1.50
+        Total                                               2.50
+
+        """,
+      stderr: "welllog: note: CALI is -999 in a layer, at MD 100.5 m. If that means missing, list it in null_values.\n",
+    }
+  })
+}

@@ -3,7 +3,9 @@ import server/scenarios { CommandResult, read_file }
 import ../main { with_tool }
 import ../teams
 import ./tool { Inputs, refused }
-import ./wells { layer_from_100_to_101, phi_heading, rising, slanted, two_sands }
+import ./wells {
+  at_60_degrees, layer_from_100_to_101, phi_heading, rising, sand_log, slanted, two_sands,
+}
 
 const four_sands_log = """
   MD,GR,PHI
@@ -164,6 +166,27 @@ test "a layer that crosses a top is cut there, even to less than the minimum" wi
       Total                                               0.25
 
       """
+  })
+}
+
+test "a zone may cut one layer at its top and another at its base" with scenarios {
+  with_tool(() => {
+    inputs = Inputs {
+      log: sand_log(200, 216, 2, shale: [208]),
+      survey: at_60_degrees,
+      team: teams.gamma_with(`"min_thickness": 1`),
+      tops: "NAME,MD\nNess,203\nEtive,210.5\n",
+    }
+
+    expect inputs.run("--only Ness --table") == CommandResult {
+      stdout: """
+        {layer_heading}
+            1  203.00   206.00   101.50    103.00           1.50
+            2  210.00   210.50   105.00    105.25           0.25
+        Total                                               1.75
+
+        """,
+    }
   })
 }
 

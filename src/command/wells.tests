@@ -65,6 +65,8 @@ pub fn sand_log(from: Int, to: Int, step: Int, shale: [Int] = []) -> Text {
 
 pub const azimuth_note = "welllog: note: The survey has no azimuth column (AZI), so the hole is taken to keep one bearing.\n"
 
+pub const at_60_degrees = "MD,INC,AZI\n0,60,10\n500,60,10\n"
+
 pub const kickoff = "MD,INC,AZI\n0,0,0\n1000,0,0\n"
 
 // The hole is deepest at MD 1075, and then climbs.
