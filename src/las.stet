@@ -1,11 +1,8 @@
 // Reads the Log ASCII Standard, versions 1.2 and 2.0, with or without wrapped rows.
-import ./config { DepthUnit }
 import ./depth
 import ./input { Invalid, at_line }
+import ./las_field
 import ./readings { Collector, Readings, has_no_null, runs_down }
-
-// A header line has the form `NAME.UNIT  VALUE : DESCRIPTION`.
-data Field { name: Str, unit: Str, value: Str, description: Str }
 
 // `depth_units` has the units that it states, should it turn out to be the depth.
 data Curve { name: Text, unit: Text, depth_units: List<Text>, is_vertical: Bool }
@@ -34,86 +31,17 @@ pub fn is_las(text: Str) -> Bool {
     and section_letter(first) is not none
 }
 
-fn read_field(line: Str) -> Field? {
-  (name, some(after_dot)) = line.cut('.') else return none
-  (before_colon, description) = after_dot.cut_last(':')
-  unit_size = before_colon.bytes.find_where(byte => byte.is_space()) else before_colon.size
-  Field {
-    name: name.trim(),
-    unit: before_colon[..unit_size],
-    value: before_colon[unit_size..].trim(),
-    description: (description else "").trim(),
-  }
-}
-
-// A line about depth has no colon in its value, so its first colon starts its description.
-fn Field.words(self) -> List<Str> { @value.cut(':').0.words().list() }
-
-// With no unit at the dot, one may have strayed into the value, as in `STRT. FT 100 :`.
-fn Field.depth_units(self) -> List<Text> {
-  if not @unit.is_empty() { return [@unit] }
-  @words().filter(word => DepthUnit.all.any(unit => unit.is_spelled(word))).map(word => Text(word))
-}
-
-// The number on a STRT or STOP line, which may have a stray unit beside it.
-fn Field.depth(self) -> F64? {
-  if not @unit.is_empty() or @depth_units().is_empty() { return @value.to_float() }
-  [number] = @words().filter_map(word => word.to_float()) else return none
-  number
-}
-
-// Whether a curve has a name for distance along the hole, but its line says otherwise.
-fn is_vertical_depth(name: Str, text: Str) -> Bool {
-  description = (text.cut(':').1 else "").lower_ascii()
-  name is "DEPT" | "DEPTH"
-    and (description.contains("tvd") or description.contains("vertical depth"))
-}
-
-const word_ends = ascii_set(" \t:")
-
-// Whether `rest` goes on with a name, as in STEP2, STOP_DATE or STRT-X, but not in NULL9999.25.
-fn continues_name(rest: Str) -> Bool {
-  word = rest.cut_in(word_ends).0
-  if word.to_float() is not none and word.trim_suffix(".").has('.') { return false }
-  match rest.bytes {
-    ['-', next, ..] => next.is_letter()
-    [next, ..] => next.is_letter() or next.is_digit() or next == '_'
-    [] => false
-  }
-}
-
-// Without the dot after one of these names, a later dot would make the line seem to have another.
-fn check_dot(text: Str, line: Int) {
-  upper = text.trim_start().upper_ascii()
-  for name in ["NULL", "STRT", "STOP", "STEP"] {
-    rest = upper.strip_prefix(name) else continue
-    if not rest.trim_start().starts_with(".") and not continues_name(rest) {
-      fail at_line(line, "expected a dot after {name}")
-    }
-  }
-}
-
-fn Field.null_value(self, line: Int) -> F64? {
-  if @value.is_empty() and @description.to_float() is not none {
-    fail at_line(line, "NULL is blank, and its number is after the colon")
-  }
-
-  // In `NULL.9999 :`, the value has run into the unit's place, and only seems to be blank.
-  if input.is_missing(@value) and @unit.to_float() is none { return none }
-  input.read_number(@value, "NULL", line)
-}
-
 fn Header.add_line(edit self, section: u8, text: Str, line: Int) {
   if section is not ('v' | 'w' | 'c') { return }
-  field = read_field(text) else fail at_line(line, "expected NAME.UNIT VALUE : DESCRIPTION")
-  if section != 'c' { check_dot(text, line) }
+  field = las_field.read(text) else fail at_line(line, "expected NAME.UNIT VALUE : DESCRIPTION")
+  if section != 'c' { field.check_dot(line) }
   name = field.name.upper_ascii()
   if section == 'c' {
     @curves.push(Curve {
       name: field.name,
       unit: field.unit,
       depth_units: field.depth_units(),
-      is_vertical: is_vertical_depth(name, text),
+      is_vertical: name is "DEPT" | "DEPTH" and field.is_described_as_vertical(),
     })
   } else if name == "VERS" {
     version = input.read_number(field.value, "VERS", line)
