@@ -18,15 +18,27 @@ pub fn decode(file: [u8]) -> Text {
 
 pub const depth_names: List<Text> = ["MD", "DEPT", "DEPTH"]
 
-// Finds the column that goes by one of `names`, in any case. Two of them would be ambiguous.
+// Whether a column goes by one of `names`, in any case.
+pub fn is_named(heading: Str, names: [Text]) -> Bool {
+  names.any(name => name.equals_no_case_ascii(heading.trim()))
+}
+
+pub fn missing_column(header: [Text], names: [Text]) -> Invalid {
+  Invalid {
+    message: "no column is named {names.join(" or ")}. The columns are: {header.join(", ")}",
+  }
+}
+
+pub fn repeated_column(names: [Text]) -> Invalid {
+  Invalid { message: "more than one column is {names.join(" or ")}" }
+}
+
+// Finds the column that goes by one of `names`. Two of them would be ambiguous.
 pub fn find_column(header: [Text], names: [Text]) -> Size? {
   var found: Size? = none
   for column, heading in header {
-    if not names.any(name => name.equals_no_case_ascii(heading.trim())) { continue }
-    if found is not none {
-      fail Invalid { message: "more than one column is {names.join(" or ")}" }
-    }
-
+    if not is_named(heading, names) { continue }
+    if found is not none { fail repeated_column(names) }
     found = column
   }
 
@@ -34,9 +46,7 @@ pub fn find_column(header: [Text], names: [Text]) -> Size? {
 }
 
 pub fn require_column(header: [Text], names: [Text]) -> Size {
-  find_column(header, names) else fail Invalid {
-    message: "no column is named {names.join(" or ")}. The columns are: {header.join(", ")}",
-  }
+  find_column(header, names) else fail missing_column(header, names)
 }
 
 pub fn is_missing(cell: Str) -> Bool { cell.is_blank() or cell.trim().equals_no_case_ascii("nan") }

@@ -1,11 +1,13 @@
 // Reads the Log ASCII Standard, versions 1.2 and 2.0, with or without wrapped rows.
 import ./depth
 import ./input { Invalid, at_line }
-import ./las_field
+import ./las_field { Field }
 import ./readings { Collector, Readings, has_no_null, runs_down }
 
+type Kind = measured_depth | vertical_depth | measurement
+
 // `depth_units` has the units that it states, should it turn out to be the depth.
-data Curve { name: Text, unit: Text, depth_units: List<Text>, is_vertical: Bool }
+data Curve { name: Text, unit: Text, kind: Kind, depth_units: List<Text> }
 
 data Header {
   is_version_1: Bool = false,
@@ -31,19 +33,32 @@ pub fn is_las(text: Str) -> Bool {
     and section_letter(first) is not none
 }
 
+// DEPT and DEPTH are distance along the hole unless their line says otherwise, and MD always is.
+fn kind_of(curve: Field) -> Kind {
+  if not input.is_named(curve.name, input.depth_names) { return :measurement }
+  is_vertical = curve.name.upper_ascii() is "DEPT" | "DEPTH" and curve.is_described_as_vertical()
+  if is_vertical { :vertical_depth } else { :measured_depth }
+}
+
 fn Header.add_line(edit self, section: u8, text: Str, line: Int) {
   if section is not ('v' | 'w' | 'c') { return }
   field = las_field.read(text) else fail at_line(line, "expected NAME.UNIT VALUE : DESCRIPTION")
-  if section != 'c' { field.check_dot(line) }
+  if section == 'c' { @add_curve(field) } else { @add_setting(field, line) }
+}
+
+fn Header.add_curve(edit self, field: Field) {
+  @curves.push(Curve {
+    name: field.name,
+    unit: field.unit,
+    kind: kind_of(field),
+    depth_units: field.depth_units(),
+  })
+}
+
+fn Header.add_setting(edit self, field: Field, line: Int) {
+  field.check_dot(line)
   name = field.name.upper_ascii()
-  if section == 'c' {
-    @curves.push(Curve {
-      name: field.name,
-      unit: field.unit,
-      depth_units: field.depth_units(),
-      is_vertical: name is "DEPT" | "DEPTH" and field.is_described_as_vertical(),
-    })
-  } else if name == "VERS" {
+  if name == "VERS" {
     version = input.read_number(field.value, "VERS", line)
     if version >= 3.0 { fail at_line(line, "only LAS 1.2 and 2.0 can be read") }
     @is_version_1 = version < 2.0
@@ -61,16 +76,20 @@ fn Header.add_line(edit self, section: u8, text: Str, line: Int) {
 
 // The standard puts the depth first, so a later curve with such a name is just another curve.
 fn Header.depth_column(self) -> Size {
-  names = @curves.map(curve => if curve.is_vertical { Text("TVD") } else { curve.name })
-  if input.find_column(names.first_items(1), input.depth_names) is some(first) { return first }
-  if @curves.first_where(curve => curve.is_vertical) is some(curve)
-      and input.find_column(names, input.depth_names) is none {
-    fail Invalid {
-      message: "the depths in {curve.name} are vertical, and no curve gives distance along the hole",
-    }
+  column = @curves.find_where(curve => curve.kind == :measured_depth) else fail @no_depth()
+  if column > 0 and @curves.count(curve => curve.kind == :measured_depth) > 1 {
+    fail input.repeated_column(input.depth_names)
   }
 
-  input.require_column(names, input.depth_names)
+  column
+}
+
+fn Header.no_depth(self) -> Invalid {
+  vertical = @curves.first_where(curve => curve.kind == :vertical_depth)
+    else return input.missing_column(@curves.map(curve => curve.name), input.depth_names)
+  Invalid {
+    message: "the depths in {vertical.name} are vertical, and no curve gives distance along the hole",
+  }
 }
 
 // Returns the header, and the index of the line after ~A.
