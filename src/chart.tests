@@ -1,5 +1,6 @@
 // These tests read the finished SVG back, as its reader would.
 import ./config
+import ./log_file
 import ./made_up { MadeUp }
 import ./picture { Picture, is_near }
 import ./survey
@@ -10,7 +11,7 @@ const meter = 96.0 / 0.0254 / 200.0
 
 fn chart_of(rows: [Text], inclination: Int) -> Text {
   settings = config.read(teams.usual)
-  found = study.read_readings("MD,GR,RT\n{rows.join("\n")}", settings)
+  found = log_file.read("MD,GR,RT\n{rows.join("\n")}", settings)
   draw(Study("Test", found, survey.read("MD,INC\n0,{inclination}\n999,{inclination}"), settings))
 }
 

@@ -1,7 +1,7 @@
 import ./config
 import ./depth { Depth, Distance }
+import ./log_file
 import ./readings { Row }
-import ./study
 
 const sample = """
   # Exported for the tests
@@ -179,7 +179,7 @@ fn DepthLine.stated(self) -> List<Spelling> {
 
 fn read_for_team(text: Str, unit: Str) -> Readings {
   team = "\{\"cutoffs\": [\{\"curve\": \"GR\"}], \"depth_unit\": \"{unit}\"}"
-  study.read_readings(text, config.read(team))
+  log_file.read(text, config.read(team))
 }
 
 test "wherever a line about depth states a unit, the file is read just if that's the team's" (

@@ -5,6 +5,7 @@ import system
 import ./chart
 import ./config
 import ./input
+import ./log_file
 import ./report
 import ./study { Study }
 import ./survey
@@ -76,7 +77,7 @@ fn print_message(message: Str) { Log.line("welllog: {system.unquoted_line(messag
 fn run(options: Options) {
   settings = load(options.config, text => config.read(text))
   path = load(options.survey, text => survey.read(text))
-  found = load(options.readings, text => study.read_readings(text, settings))
+  found = load(options.readings, text => log_file.read(text, settings))
   formations: List<Top> = if options.tops is some(file) {
     load(file, text => tops.read(text, path))
   } else {

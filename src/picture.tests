@@ -2,6 +2,7 @@
 // with the modules that draw it.
 import ./chart
 import ./config
+import ./log_file
 import ./study { Study }
 import ./survey
 import ./tops { Top }
@@ -99,7 +100,7 @@ pub fn draw(
   only: Str = "",
 ) -> Picture {
   settings = config.read(team)
-  found = study.read_readings(readings, settings)
+  found = log_file.read(readings, settings)
   path = survey.read("MD,INC\n{stations}")
   formations: List<Top> = if tops_csv.is_empty() { [] } else { tops.read(tops_csv, path) }
   var result = Study("Test", found, path, settings, formations)

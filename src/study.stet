@@ -1,14 +1,12 @@
 // All that's known about one well, ready to print or draw.
 part proofs/study
 
-import ./config { Config, DepthUnit }
+import ./config { Config }
 import ./depth { Depth, Distance }
 import ./first_pass { is_deepest_yet, is_shallowest_yet }
-import ./input { Invalid }
-import ./las
 import ./layers { Layer }
 import ./listing { Entry, lists_all, lists_zone }
-import ./readings { Readings, Row, has_no_null, runs_down }
+import ./readings { Readings, Row }
 import ./summary { Figures, Summary, adds_up, has_true_nets, is_one_row_of }
 import ./survey { Survey }
 import ./tops { Top }
@@ -26,26 +24,6 @@ pub data Study {
   tops: List<Top>,
   summary: Summary?,  // if there are tops, and it's to be shown
   notes: List<Text>,  // what a reader should know before trusting the result
-}
-
-pub fn read_readings(text: Str, config: Config) -> Readings {
-  claim if succeeds {
-    runs_down(result.rows) and has_no_null(result.rows, config.null_values)
-  }
-
-  found = if las.is_las(text) {
-    las.read(text, config.curves(), config.null_values)
-  } else {
-    readings.read_csv(text, config.curves(), config.null_values)
-  }
-
-  for unit in found.depth_units { check_depth_unit(unit, config.depth_unit) }
-  found
-}
-
-fn check_depth_unit(written: Str, expected: DepthUnit) {
-  if expected.is_spelled(written) { return }
-  fail Invalid { message: "the depths are in {written}, but depth_unit is \"{expected.name}\"" }
 }
 
 fn short(depth: Distance) -> Text { depth.text().without_trailing_zeros() }

@@ -2,6 +2,7 @@
 // a slow model, which judges each hundredth of depth by itself.
 import ./config
 import ./depth { Distance }
+import ./log_file
 import ./report
 import ./study { Study }
 import ./survey
@@ -60,7 +61,7 @@ fn Hole.study(self) -> Study {
   path = survey.read(stations)
   lines = List.filled_by(@tops.size, at => "T{at},{@tops[at]}")
   formations = tops.read("NAME,TVD\n{lines.join("\n")}", path)
-  Study("Test", study.read_readings(log, settings), path, settings, formations)
+  Study("Test", log_file.read(log, settings), path, settings, formations)
 }
 
 // The summary's cells, without its heading or the well's name.
