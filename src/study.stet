@@ -6,8 +6,9 @@ import ./depth { Depth, Distance }
 import ./first_pass { is_deepest_yet, is_shallowest_yet }
 import ./layers { Layer }
 import ./listing { Entry, lists_all, lists_zone }
+import ./notes
 import ./readings { Readings, Row }
-import ./summary { Figures, Summary, adds_up, has_true_nets, is_one_row_of }
+import ./summary { Summary, adds_up, has_true_nets, is_one_row_of }
 import ./survey { Survey }
 import ./tops { Top }
 import ./well { Sample, Well }
@@ -24,108 +25,6 @@ pub data Study {
   tops: List<Top>,
   summary: Summary?,  // if there are tops, and it's to be shown
   notes: List<Text>,  // what a reader should know before trusting the result
-}
-
-fn short(depth: Distance) -> Text { depth.text().without_trailing_zeros() }
-
-// A header's depths are often rounded, so an end that's within half a step has been reached.
-fn notes_on_lost_readings(found: Readings, unit: Str) -> List<Text> {
-  var notes = List<Text>()
-  (first, last) = (found.rows[0].measured, found.rows[found.rows.size - 1].measured)
-  for end in found.stated_ends {
-    if first <= end <= last { continue }
-    nearest = if end < first { first } else { last }
-    shortfall: Distance = end - nearest
-    if shortfall.abs() * 2 > readings.usual_step(found.rows) {
-      notes.push(
-        "The log's header says that it reaches {short(end)} {unit}, but its readings stop at {short(nearest)} {unit}. Some may be lost."
-      )
-    }
-  }
-
-  notes
-}
-
-fn notes_on(well: Well, survey: Survey, tops: [Top], logged_end: Depth, unit: Str) -> List<Text> {
-  var notes = List<Text>()
-  if survey.start > 0 {
-    start = short(survey.start)
-    notes.push(
-      "The survey starts at {start} {unit}. Above that, the hole is taken to bend evenly from vertical at depth zero."
-    )
-  }
-
-  if logged_end > survey.end() or tops.any(top => top.measured is some(at) and at > survey.end()) {
-    end = short(survey.end())
-    notes.push("The survey ends at {end} {unit}. Below that, the hole is taken to go straight on.")
-  }
-
-  if survey.assumes_bearing {
-    notes.push("The survey has no azimuth column (AZI), so the hole is taken to keep one bearing.")
-  }
-
-  if well.gaps > 0 {
-    gaps = well.gaps.with_noun("gap", "gaps")
-    limit = short(well.max_gap)
-    notes.push(
-      "The readings have {gaps} of over {limit} {unit} (max_gap), which no curve or layer crosses."
-    )
-  }
-
-  if well.left_out > 0 {
-    count = well.left_out.with_noun("reading", "readings")
-    notes.push(
-      "The hole climbs, so the result leaves out {count} at depths that it had already passed."
-    )
-  }
-
-  if zones.first_climbed_top(well, tops) is some(top) {
-    notes.push(
-      "The top \"{top.name}\" is shallower than a reading before it along the hole. Zones go by vertical depth, so its zone may hold rock logged before it."
-    )
-  }
-
-  notes
-}
-
-// A value that's this low or lower may be a null that the config doesn't list.
-const suspect_value = -999.0
-
-// Only a `min` keeps such a value out of a layer. `averaged` has the curves whose means are shown.
-fn notes_on_unlisted_nulls(
-  well: Well,
-  picked: [Layer],
-  averaged: [Text],
-  config: Config,
-) -> List<Text> {
-  var notes = List<Text>()
-  along = layers.readings_along(well, picked)
-  for column, curve in config.curves() {
-    cutoffs = config.cutoffs_by_column().filter(cutoff => cutoff.column == column)
-    is_used = not cutoffs.is_empty() or averaged.any(name => config.column(name) == column)
-    if not is_used or cutoffs.any(cutoff => cutoff.min is not none) { continue }
-    for at in along {
-      if well.rows[at].values[column] is some(value) and value <= suspect_value {
-        place = "MD {short(well.rows[at].measured)} {config.depth_unit.name}"
-        notes.push(
-          "{curve} is {value} in a layer, at {place}. If that means missing, list it in null_values."
-        )
-        break
-      }
-    }
-  }
-
-  notes
-}
-
-fn notes_on_skipped_rock(total: Figures, config: Config) -> List<Text> {
-  var curves = List<Text>()
-  for at, mean in total.means {
-    if mean.weight < total.net { curves.push_unique(config.averages[at]) }
-  }
-
-  if curves.is_empty() { return [] }
-  ["Some net rock is left out of the means of {curves.join(", ")}, where values are missing."]
 }
 
 // Every measurement that the team has a cutoff for is present, and within its limits.
@@ -250,8 +149,6 @@ pub fn Study.new(
   // Until it's narrowed, it shows all of the layers, whole.
   claim result.only is none and lists_all(result.listed, result.layers)
 
-  logged_end = found.rows[found.rows.size - 1].measured
-  lost = notes_on_lost_readings(found, config.depth_unit.name)
   max_gap = config.max_gap else readings.usual_max_gap(found.rows)
   logged = Well(take found.rows, survey, max_gap)
   cutoffs = config.cutoffs_by_column()
@@ -290,9 +187,6 @@ pub fn Study.new(
     none
   }
 
-  averaged: List<Text> = if summary is none { [] } else { config.averages }
-  nulls = notes_on_unlisted_nulls(logged, picked, averaged, config)
-  skipped = summary.map(shown => notes_on_skipped_rock(shown.total, config)) else []
   Study {
     title,
     config,
@@ -302,10 +196,7 @@ pub fn Study.new(
     only: none,
     tops,
     summary,
-    notes: lost
-      + notes_on(logged, survey, tops, logged_end, config.depth_unit.name)
-      + nulls
-      + skipped,
+    notes: notes.collect(logged, found.stated_ends, survey, tops, picked, summary, config),
     well: logged,
   }
 }
