@@ -1,8 +1,8 @@
 // The team's settings, which are read from JSON and can be shared between wells.
 import json { Json }
-import ./depth { Depth }
+import ./depth { Depth, Length }
 import ./input { Invalid }
-import ./layers { Cutoff, Length }
+import ./layers { Cutoff }
 import ./scale { Scale }
 
 pub table DepthUnit | micrometers: Int | spellings: List<Text> {

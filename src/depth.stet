@@ -16,3 +16,16 @@ test from_float {
   100_000.1       => none
   1e300           => none
 }
+
+// Each depth is rounded once, to the places that are printed. Thicknesses and the total are worked
+// out from the rounded depths, so that a reader's own sums come out the same.
+pub type Length = Decimal(2)
+
+pub fn rounded(depth: Depth) -> Length {
+  // It's the nearest hundredth, and a tie goes to the deeper one.
+  claim -50 < result.units * 100 - depth.units <= 50
+
+  Length.units((depth.units + 50).floor_div(100))
+}
+
+pub fn distance(depth: Length) -> Distance { Distance.units(depth.units * 100) }

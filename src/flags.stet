@@ -1,7 +1,7 @@
 // Flags the layers beside the tracks, and labels each with its thickness.
 import markup
 import ./axis { Axis }
-import ./layers { Length, distance, rounded }
+import ./depth { Length, distance, rounded }
 import ./listing { Entry }
 import ./study { Study }
 import ./svg { label, px, rectangle }

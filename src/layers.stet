@@ -1,11 +1,7 @@
 // Picks the layers of rock that meet the cutoffs.
-import ./depth { Depth, Distance }
+import ./depth { Length, rounded }
 import ./readings { Row }
 import ./well { Well, is_gap }
-
-// Each depth is rounded once, to the places that are printed. Thicknesses and the total are worked
-// out from the rounded depths, so that a reader's own sums come out the same.
-pub type Length = Decimal(2)
 
 // Both limits are inclusive, and `column` is the curve's position in a reading's values.
 pub data Cutoff { column: Size, min: F64?, max: F64? }
@@ -14,15 +10,6 @@ pub data Cutoff { column: Size, min: F64?, max: F64? }
 pub data Layer { first: Size, last: Size, top: Length, base: Length }
 
 pub fn Layer.thickness(self) -> Length { @base - @top }
-
-pub fn rounded(depth: Depth) -> Length {
-  // It's the nearest hundredth, and a tie goes to the deeper one.
-  claim -50 < result.units * 100 - depth.units <= 50
-
-  Length.units((depth.units + 50).floor_div(100))
-}
-
-pub fn distance(depth: Length) -> Distance { Distance.units(depth.units * 100) }
 
 pub spec fn is_good(row: Row, cutoffs: [Cutoff]) -> Bool {
   every cutoff in cutoffs {

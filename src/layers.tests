@@ -1,4 +1,4 @@
-import ./depth { Distance }
+import ./depth { Depth, Distance }
 import ./listing
 import ./readings { Row }
 import ./survey

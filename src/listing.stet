@@ -1,5 +1,6 @@
 // The layers as they're listed in the table and flagged on the chart.
-import ./layers { Layer, Length }
+import ./depth { Length }
+import ./layers { Layer }
 import ./zones { Zone, covered, overlap }
 
 // What's shown of a layer runs from `top` to `base`. `number` is its place in the whole well.

@@ -1,5 +1,6 @@
 // Averages a curve over a zone's net rock.
-import ./layers { Layer, Length, rounded }
+import ./depth { Length, rounded }
+import ./layers { Layer }
 import ./well { Well }
 import ./zones { Zone }
 

@@ -1,7 +1,7 @@
 // The table of layers, and the summary of zones.
 import csv
 import ./config { Config }
-import ./layers { Length, distance, rounded }
+import ./depth { Length, distance, rounded }
 import ./listing
 import ./study { Study }
 import ./summary { Figures, Summary }

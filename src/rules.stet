@@ -3,7 +3,7 @@
 part proofs/rules
 
 import ./config { Config }
-import ./depth { Depth, Distance }
+import ./depth { Depth, Distance, rounded }
 import ./first_pass { is_deepest_yet, is_shallowest_yet }
 import ./layers { Layer }
 import ./readings { Row }
@@ -41,8 +41,8 @@ pub spec fn flags_nothing_too_thin(
   every layer in picked {
     (first, last) = (logged.samples[layer.first].row, logged.samples[layer.last].row)
     layer.first < layer.last
-      and layer.top == layers.rounded(survey.vertical_depth(rows[first].measured))
-      and layer.base == layers.rounded(survey.vertical_depth(rows[last].measured))
+      and layer.top == rounded(survey.vertical_depth(rows[first].measured))
+      and layer.base == rounded(survey.vertical_depth(rows[last].measured))
       and layer.base - layer.top >= config.min_thickness
   }
 }
@@ -103,7 +103,7 @@ spec fn is_first_pass(depths: [Depth], first: Int, last: Int) -> Bool {
 }
 
 spec fn is_thick_enough(top: Depth, base: Depth, config: Config) -> Bool {
-  thickness = layers.rounded(base) - layers.rounded(top)
+  thickness = rounded(base) - rounded(top)
   thickness >= config.min_thickness and thickness > 0
 }
 

@@ -2,7 +2,8 @@
 part proofs/summary
 
 import ./config { Config }
-import ./layers { Cutoff, Layer, Length, rounded }
+import ./depth { Length, rounded }
+import ./layers { Cutoff, Layer }
 import ./means { Mean }
 import ./tops { Top, total_name }
 import ./well { Well }

@@ -1,8 +1,7 @@
 // Reads the tops of the formations.
 import unicode
-import ./depth { Depth }
+import ./depth { Depth, Length, rounded }
 import ./input { Invalid, at_line }
-import ./layers { Length, rounded }
 import ./survey { Survey }
 
 // `measured` is none if the file gave the vertical depth itself.

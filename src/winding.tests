@@ -1,7 +1,6 @@
 // Generated holes that rise and fall, and often come back to the very same depth. Their tables and
 // charts are compared with a slow model of the rules.
-import ./depth { Depth, Distance }
-import ./layers { Length, rounded }
+import ./depth { Depth, Distance, Length, rounded }
 import ./picture { Picture, is_near }
 import ./survey { Survey }
 

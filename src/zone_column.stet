@@ -1,8 +1,8 @@
 // Names the zones beside the depths, and draws their tops across the tracks.
 import markup
 import ./axis { Axis }
+import ./depth { distance }
 import ./flags { label_height, spread }
-import ./layers { distance }
 import ./summary { Summary }
 import ./svg { label, px, rectangle, text_width }
 import ./tops { Top }

@@ -1,4 +1,4 @@
-import ./layers { Length }
+import ./depth { Length }
 import ./picture { Picture, is_near }
 import ./teams
 

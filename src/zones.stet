@@ -2,9 +2,9 @@
 part proofs/zones
 
 import unicode
-import ./depth { Depth }
+import ./depth { Depth, Length, rounded }
 import ./input { Invalid }
-import ./layers { Layer, Length, rounded }
+import ./layers { Layer }
 import ./tops { Top, above_name }
 import ./well { Sample, Well }
 
