@@ -1,13 +1,20 @@
 // Picks the layers of rock that meet the cutoffs.
 import ./depth { Length, rounded }
+import ./interval { Interval }
 import ./readings { Row }
 import ./well { Well, is_gap }
 
 // Both limits are inclusive, and `column` is the curve's position in a reading's values.
 pub data Cutoff { column: Size, min: F64?, max: F64? }
 
-// `first` and `last` are the positions of the samples at the layer's top and base.
+// Rock that meets the cutoffs. `first` and `last` are the positions of the samples at its top and
+// base.
 pub data Layer { first: Size, last: Size, top: Length, base: Length }
+
+pub Layer is Interval {
+  fn top(self) -> Length { @top }
+  fn base(self) -> Length { @base }
+}
 
 pub fn Layer.thickness(self) -> Length { @base - @top }
 

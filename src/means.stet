@@ -1,11 +1,20 @@
 // Averages a curve over a zone's net rock.
 import ./depth { Length, rounded }
+import ./interval { Interval }
 import ./layers { Layer }
 import ./well { Well }
 import ./zones { Zone }
 
+// The part of a layer between two neighboring samples, whose positions are `first` and `last`.
+pub data Step { first: Size, last: Size, top: Length, base: Length }
+
+pub Step is Interval {
+  fn top(self) -> Length { @top }
+  fn base(self) -> Length { @base }
+}
+
 // It runs from one of the layer's samples to the next, at their rounded depths.
-spec fn is_step_of(step: Layer, layer: Layer, well: Well) -> Bool {
+spec fn is_step_of(step: Step, layer: Layer, well: Well) -> Bool {
   layer.first <= step.first
     and step.first + 1 == step.last <= layer.last
     and step.last < well.samples.size
@@ -14,17 +23,17 @@ spec fn is_step_of(step: Layer, layer: Layer, well: Well) -> Bool {
 }
 
 // Cuts the layers at each of their samples, and leaves out the steps that have no thickness.
-pub fn steps(well: Well, picked: [Layer]) -> List<Layer> {
+pub fn steps(well: Well, picked: [Layer]) -> List<Step> {
   claim every step in result {
     any layer in picked { is_step_of(step, layer, well) }
   }
 
-  var found = List<Layer>()
+  var found = List<Step>()
   for layer in picked {
     for first in layer.first..layer.last {
       top = rounded(well.samples[first].vertical)
       base = rounded(well.samples[first + 1].vertical)
-      if top < base { found.push(Layer { first, last: first + 1, top, base }) }
+      if top < base { found.push(Step { first, last: first + 1, top, base }) }
     }
   }
 
@@ -40,7 +49,7 @@ spec fn is_measured(well: Well, sample: Size, column: Size, value: F64) -> Bool 
     and identical(present, value)
 }
 
-fn terms(well: Well, steps: [Layer], zone: Zone, column: Size) -> List<Term> {
+fn terms(well: Well, steps: [Step], zone: Zone, column: Size) -> List<Term> {
   // Only measurements that are present count, and only for rock that's inside the zone.
   claim every term in result {
     term.weight > 0 and any step in steps {
@@ -64,7 +73,7 @@ fn terms(well: Well, steps: [Layer], zone: Zone, column: Size) -> List<Term> {
 // `weight` is how much of the net rock went into the value, which is none if that's zero.
 pub data Mean { value: F64?, weight: Length }
 
-pub fn Mean.new(well: Well, steps: [Layer], zone: Zone, column: Size) -> Mean {
+pub fn Mean.new(well: Well, steps: [Step], zone: Zone, column: Size) -> Mean {
   used = terms(well, steps, zone, column)
   weight = used.sum(term => term.weight)
   if used.is_empty() { return Mean { value: none, weight } }

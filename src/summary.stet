@@ -45,7 +45,7 @@ fn measure(
   well: Well,
   logged: [Layer],
   picked: [Layer],
-  steps: [Layer],
+  steps: [means.Step],
   config: Config,
 ) -> Figures {
   proved require is_stacked(logged), is_stacked(picked), is_nested(picked, logged)

@@ -4,7 +4,7 @@ part proofs/zones
 import unicode
 import ./depth { Depth, Length, rounded }
 import ./input { Invalid }
-import ./layers { Layer }
+import ./interval { Interval }
 import ./tops { Top, above_name }
 import ./well { Sample, Well }
 
@@ -102,18 +102,18 @@ pub fn named(zones: [Zone], name: Str) -> Zone {
     else fail Invalid { message: "no zone is named \"{name}\"" }
 }
 
-// The thickness of the layer's part in this zone.
-pub fn Zone.share(self, layer: Layer) -> Length {
-  max(min(layer.base, @base) - max(layer.top, @top), 0)
+// The thickness of the interval's part in this zone.
+pub fn Zone.share(self, interval: any Interval) -> Length {
+  max(min(interval.base(), @base) - max(interval.top(), @top), 0)
 }
 
-// The layers that reach into this zone. They're searched for, since there may be many of both.
-pub fn Zone.among(self, layers: [Layer]) -> [Layer] {
-  from layers
+// The intervals that reach into this zone. They're searched for, since there may be many of both.
+pub fn Zone.among<T: Interval>(self, intervals: [T]) -> [T] {
+  from intervals
 
-  first = layers.partition_point(layer => layer.base <= @top)
-  end = layers.partition_point(layer => layer.top < @base)
-  layers[first..end]
+  first = intervals.partition_point(interval => interval.base() <= @top)
+  end = intervals.partition_point(interval => interval.top() < @base)
+  intervals[first..end]
 }
 
 // The samples whose rounded depths are in this zone, or on its top or base.
@@ -126,9 +126,9 @@ pub fn Zone.samples_of(self, well: Well) -> [Sample] {
   well.samples[first..end]
 }
 
-pub fn Zone.thickness_of(self, layers: [Layer]) -> Length {
-  proved require is_stacked(layers), @top <= @base
-  claim result.units == covered(layers, @top.units, @base.units)
+pub fn Zone.thickness_of(self, intervals: [any Interval]) -> Length {
+  proved require is_stacked(intervals), @top <= @base
+  claim result.units == covered(intervals, @top.units, @base.units)
 
-  @among(layers).sum(layer => @share(layer))
+  @among(intervals).sum(interval => @share(interval))
 }
