@@ -16,6 +16,8 @@ pub Layer is Interval {
   fn base(self) -> Length { @base }
 }
 
+claim every layer: Layer { layer.top() == layer.top and layer.base() == layer.base }
+
 pub fn Layer.thickness(self) -> Length { @base - @top }
 
 pub spec fn is_good(row: Row, cutoffs: [Cutoff]) -> Bool {

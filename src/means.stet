@@ -13,6 +13,8 @@ pub Step is Interval {
   fn base(self) -> Length { @base }
 }
 
+claim every step: Step { step.top() == step.top and step.base() == step.base }
+
 // It runs from one of the layer's samples to the next, at their rounded depths.
 spec fn is_step_of(step: Step, layer: Layer, well: Well) -> Bool {
   layer.first <= step.first

@@ -3,7 +3,8 @@ part proofs/summary
 
 import ./config { Config }
 import ./depth { Length, rounded }
-import ./layers { Cutoff, Layer }
+import ./layers { Layer }
+import ./logged { Stretch }
 import ./means { Mean }
 import ./tops { Top, total_name }
 import ./well { Well }
@@ -43,22 +44,22 @@ pub fn Figures.net_to_gross(self) -> Ratio? {
 fn measure(
   zone: Zone,
   well: Well,
-  logged: [Layer],
+  stretches: [Stretch],
   picked: [Layer],
   steps: [means.Step],
   config: Config,
 ) -> Figures {
-  proved require is_stacked(logged), is_stacked(picked), is_nested(picked, logged)
+  proved require is_stacked(stretches), is_stacked(picked), is_nested(picked, stretches)
   proved require zone.top <= zone.base
   claim result.zone == zone and is_in_proportion(result)
   claim result.net.units == covered(picked, zone.top.units, zone.base.units)
-  claim result.logged.units == covered(logged, zone.top.units, zone.base.units)
+  claim result.logged.units == covered(stretches, zone.top.units, zone.base.units)
 
-  proof zones.covered_fits(logged, zone.top.units, zone.base.units)
-  proof zones.nested_covers_less(picked, logged, zone.top.units, zone.base.units)
+  proof zones.covered_fits(stretches, zone.top.units, zone.base.units)
+  proof zones.nested_covers_less(picked, stretches, zone.top.units, zone.base.units)
   Figures {
     zone,
-    logged: zone.thickness_of(logged),
+    logged: zone.thickness_of(stretches),
     net: zone.thickness_of(picked),
     means: config.averages.map(curve => Mean(well, steps, zone, config.column(curve))),
   }
@@ -70,13 +71,12 @@ pub fn Summary.new(well: Well, picked: [Layer], tops: [Top], config: Config) -> 
 
   parts = zones.of_well(well, tops)
   whole = Zone { name: total_name, top: parts[0].top, base: parts[parts.size - 1].base }
-  unlimited = config.cutoffs_by_column().map(cutoff => Cutoff { ..cutoff, min: none, max: none })
-  logged = layers.pick(well, unlimited, 0)
+  stretches = logged.stretches(well, config.cutoffs_by_column())
   steps = means.steps(well, picked)
-  proof good_rock_is_logged(well, config.cutoffs_by_column(), unlimited, picked, logged)
-  rows = parts.map(zone => measure(zone, well, logged, picked, steps, config))
+  rows = parts.map(zone => measure(zone, well, stretches, picked, steps, config))
   proof nets_join_up(rows, picked)
-  Summary { zones: rows, total: measure(whole, well, logged, picked, steps, config) }
+  proof all_is_covered(picked, whole.top.units, whole.base.units)
+  Summary { zones: rows, total: measure(whole, well, stretches, picked, steps, config) }
 }
 
 // `part` has the zone's row just as it is in `whole`, and a total with the same figures.

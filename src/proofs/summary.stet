@@ -1,7 +1,7 @@
 // Why the summary adds up.
 part of summary
 
-import ../layers { is_good_stretch, misses_none }
+import ../layers { Cutoff, is_good_stretch }
 
 // Each layer is good rock throughout, and lies at its samples' depths.
 pub spec fn are_good(picked: [Layer], well: Well, cutoffs: [Cutoff]) -> Bool {
@@ -9,29 +9,6 @@ pub spec fn are_good(picked: [Layer], well: Well, cutoffs: [Cutoff]) -> Bool {
     is_good_stretch(well, cutoffs, layer.first, layer.last)
       and layer.top == rounded(well.samples[layer.first].vertical)
       and layer.base == rounded(well.samples[layer.last].vertical)
-  }
-}
-
-// Rock that passes the cutoffs passes them without their limits too.
-proof fn good_rock_is_logged(
-  well: Well,
-  cutoffs: [Cutoff],
-  unlimited: [Cutoff],
-  picked: [Layer],
-  logged: [Layer],
-) {
-  require unlimited.size == cutoffs.size
-  require every i, cutoff in unlimited {
-    cutoff.column == cutoffs[i].column and cutoff.min is none and cutoff.max is none
-  }
-
-  require is_stacked(picked), are_good(picked, well, cutoffs)
-  require are_good(logged, well, unlimited), misses_none(logged, well, unlimited, 0)
-  claim is_nested(picked, logged)
-
-  prove every layer in picked { is_good_stretch(well, unlimited, layer.first, layer.last) }
-  prove every layer in picked {
-    any other in logged { other.first <= layer.first and layer.last <= other.last }
   }
 }
 
@@ -54,4 +31,13 @@ proof fn nets_join_up(rows: [Figures], picked: [Layer]) {
     nets_join_up(rows[..rows.size - 1], picked)
     zones.cut_loses_nothing(picked, top, rows[rows.size - 1].zone.top.units, base)
   }
+}
+
+// A zone that has all of the layers has all of their rock.
+proof fn all_is_covered(picked: [Layer], top: Int, base: Int) {
+  require every layer in picked { top <= layer.top.units <= layer.base.units <= base }
+  claim covered(picked, top, base) == picked.sum(layer => layer.base.units - layer.top.units)
+  decreases picked.size
+
+  if picked.size > 0 { all_is_covered(picked[..picked.size - 1], top, base) }
 }
