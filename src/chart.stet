@@ -36,9 +36,7 @@ fn describe(cutoff: NamedCutoff) -> Text {
 fn zone_heading(study: Study) -> List<Line> {
   zone = study.only else return []
   var text = "Zone {zone.name}, from {zone.top} to {zone.base} {study.config.depth_unit.name}"
-  if study.listed.any(entry => entry.thickness() < entry.layer.thickness()) {
-    text.add(". Layers are cut at its top and base.")
-  }
+  if study.listed.any(entry => entry.is_cut()) { text.add(". Layers are cut at its top and base.") }
 
   [Line { class: "strong", text }]
 }

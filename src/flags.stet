@@ -1,8 +1,8 @@
 // Flags the layers beside the tracks, and labels each with its thickness.
 import markup
 import ./axis { Axis }
-import ./depth { Length, distance, rounded }
-import ./listing { Entry }
+import ./depth { distance }
+import ./listing { End, Entry }
 import ./study { Study }
 import ./svg { label, px, rectangle }
 
@@ -44,15 +44,17 @@ pub fn height(study: Study, axis: Axis) -> Int {
   max(axis.height(), study.listed.size * label_height)
 }
 
-// An entry ends at its layer's sample, or else at a cut, which may be past the end of the axis.
-fn edge(study: Study, end: Size, depth: Length, axis: Axis) -> Int {
-  vertical = study.well.samples[end].vertical
-  if rounded(vertical) == depth { return axis.y(vertical) }
-  axis.y(distance(depth).clamp(axis.top, axis.bottom))
+fn edge(study: Study, end: End, axis: Axis) -> Int {
+  match end {
+    :sample(at) => axis.y(study.well.samples[at].vertical)
+
+    // A cut may be past the end of the axis.
+    :cut(vertical) => axis.y(distance(vertical).clamp(axis.top, axis.bottom))
+  }
 }
 
 fn extent(study: Study, entry: Entry, axis: Axis) -> (Int, Int) {
-  (edge(study, entry.layer.first, entry.top, axis), edge(study, entry.layer.last, entry.base, axis))
+  (edge(study, entry.top_end(), axis), edge(study, entry.base_end(), axis))
 }
 
 // A rectangle for each layer, from the origin to `reach` on its right.

@@ -18,8 +18,6 @@ pub Layer is Interval {
 
 claim every layer: Layer { layer.top() == layer.top and layer.base() == layer.base }
 
-pub fn Layer.thickness(self) -> Length { @base - @top }
-
 pub spec fn is_good(row: Row, cutoffs: [Cutoff]) -> Bool {
   every cutoff in cutoffs {
     cutoff.column < row.values.size

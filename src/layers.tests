@@ -75,7 +75,7 @@ test "matches a model that counts hundredths" (steps: List<(Step, Rock)>, minimu
 
   runs.retain(run => run.size >= max(minimum.units, 1))
   layers = pick(well_of(rocks), cutoffs, minimum)
-  expect layers.map(layer => (layer.top.units, layer.thickness().units))
+  expect layers.map(layer => (layer.top.units, layer.base.units - layer.top.units))
     == runs.map(run => (run[0], run.size))
   expect listing.total(listing.whole(layers)).units == runs.sum(run => run.size)
 }

@@ -8,6 +8,19 @@ pub data Entry { number: Size, layer: Layer, top: Length, base: Length }
 
 pub fn Entry.thickness(self) -> Length { @base - @top }
 
+// An entry ends where its layer does, at the sample in this position, unless it's cut at a depth.
+pub type End = sample(Size) | cut(Length)
+
+pub fn Entry.top_end(self) -> End {
+  if @top == @layer.top { :sample(@layer.first) } else { :cut(@top) }
+}
+
+pub fn Entry.base_end(self) -> End {
+  if @base == @layer.base { :sample(@layer.last) } else { :cut(@base) }
+}
+
+pub fn Entry.is_cut(self) -> Bool { @top_end() is :cut(_) or @base_end() is :cut(_) }
+
 // There's an entry for each layer, in order, with all of it.
 pub spec fn lists_all(entries: [Entry], picked: [Layer]) -> Bool {
   entries.size == picked.size and every at, entry in entries {

@@ -1,18 +1,19 @@
 // The table of layers, and the summary of zones.
 import csv
 import ./config { Config }
-import ./depth { Length, distance, rounded }
-import ./listing
+import ./depth { distance, rounded }
+import ./listing { End }
 import ./study { Study }
 import ./summary { Figures, Summary }
 import ./well { Well }
 
-// The MD of an entry's top or base, which is at `depth`. `end` is the sample at that end of its
-// whole layer. A cut has no MD if the hole climbed between the samples on either side of it.
-fn measured_cell(well: Well, end: Size, depth: Length) -> Text {
-  sample = well.samples[end]
-  if rounded(sample.vertical) == depth { return rounded(sample.measured).text() }
-  well.measured_at(distance(depth)).map(measured => rounded(measured).text()) else ""
+// A cut has no MD if the hole climbed between the samples on either side of it.
+fn measured_cell(well: Well, end: End) -> Text {
+  match end {
+    :sample(at) => rounded(well.samples[at].measured).text()
+    :cut(vertical) =>
+      well.measured_at(distance(vertical)).map(along => rounded(along).text()) else ""
+  }
 }
 
 // The cells of the heading, a row for each layer, and the total.
@@ -25,8 +26,8 @@ pub fn rows(study: Study) -> List<List<Text>> {
   for entry in study.listed {
     cells.push([
       "{entry.number}",
-      measured_cell(study.well, entry.layer.first, entry.top),
-      measured_cell(study.well, entry.layer.last, entry.base),
+      measured_cell(study.well, entry.top_end()),
+      measured_cell(study.well, entry.base_end()),
       entry.top.text(),
       entry.base.text(),
       entry.thickness().text(),

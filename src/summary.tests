@@ -171,7 +171,8 @@ test "the means are the model's wherever a top cuts a layer, in a hole that turn
 test "there's a note just if a mean leaves out some net rock" (hole: Hole) {
   result = hole.study()
   is_skipped = result.layers.any(layer => {
-    hole.porosities(result, layer.top.units, layer.base.units).size < layer.thickness().units
+    (top, base) = (layer.top.units, layer.base.units)
+    hole.porosities(result, top, base).size < base - top
   })
 
   expect result.notes.count(note => note.contains("means of phi")) == if is_skipped { 1 } else { 0 }
