@@ -5,10 +5,11 @@ import ./axis { Axis }
 import ./config { NamedCutoff }
 import ./flags
 import ./input { Invalid }
+import ./layout
 import ./listing
 import ./report
 import ./study { Study }
-import ./svg { group, label, px, rectangle, rule, text_width }
+import ./svg { group, label, px, rule, text_width }
 import ./track { gutter }
 import ./wrap
 import ./zone_column { ZoneColumn }
@@ -88,13 +89,11 @@ const min_width = 63_000  // This has room for the key and the table.
 fn depths(study: Study, axis: Axis, header: Int) -> List<Html> {
   (measured_x, vertical_x) = (depths_width / 4, depths_width * 3 / 4 - 300)
   unit = "({study.config.depth_unit.name})"
-  var parts: List<Html> = [
-    rectangle(0, -header, depths_width, header, "frame"),
-    rectangle(0, 0, depths_width, axis.height(), "frame"),
-    label(measured_x, 1500 - header, "middle faint", "MD"),
-    label(measured_x, 2900 - header, "middle faint small", unit),
-    label(vertical_x, 1500 - header, "middle strong", "TVD"),
-    label(vertical_x, 2900 - header, "middle small", unit),
+  var parts = layout.frames(depths_width, header, axis.height()) + [
+    layout.heading(measured_x, header, "MD", class: "middle faint"),
+    layout.subheading(measured_x, header, unit, class: "middle faint small"),
+    layout.heading(vertical_x, header, "TVD"),
+    layout.subheading(vertical_x, header, unit),
   ]
 
   for tick in axis.ticks() {
@@ -103,7 +102,9 @@ fn depths(study: Study, axis: Axis, header: Int) -> List<Html> {
       rule((depths_width - if tick.is_major { 700 } else { 300 }, y), (depths_width, y), "frame")
     )
     if not tick.is_major { continue }
-    baseline = (y + 400).clamp(1200, axis.height() - 400)  // The end labels stay inside the frame.
+
+    // The end labels stay inside the frame.
+    baseline = layout.baseline_at(y).clamp(1200, axis.height() - 400)
     parts.push(
       label(vertical_x, baseline, "middle strong", tick.depth.text().without_trailing_zeros())
     )

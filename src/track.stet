@@ -4,10 +4,11 @@ import ./axis { Axis }
 import ./caption { Line, inset }
 import ./config { Curve, Shading, Track }
 import ./curve { Trace }
+import ./layout
 import ./scale { Scale }
 import ./shading
 import ./study { Study }
-import ./svg { label, px, rectangle, rule, small_text_width }
+import ./svg { label, px, rule, small_text_width }
 import ./wrap { Plot, width }
 
 pub const gutter = 1200  // Without it, a curve would seem to run on into the next track.
@@ -48,7 +49,7 @@ fn scale_row(lines: [Line], scale: Scale, color: Str, top: Int) -> List<Html> {
   y = top + lines.size * line_height + 600
   var parts: List<Html> = ["<path class='on-scale' stroke='{color}' d='M0 {px(y)}H{px(width)}'/>\n"]
   for index, line in lines {
-    baseline = top + 1500 + index * line_height
+    baseline = top + layout.heading_baseline + index * line_height
     if line.name != "" {
       parts.push(label(width / 2, baseline, "middle strong", line.name))
     }
@@ -128,7 +129,6 @@ pub fn draw(study: Study, track: Track, axis: Axis, header: Int, first_color: In
     parts.append(shading.draw(left, right, shade.color))
   }
 
-  parts.push(rectangle(0, -header, width, header, "frame"))
-  parts.push(rectangle(0, 0, width, axis.height(), "frame"))
+  parts.append(layout.frames(width, header, axis.height()))
   parts + curves
 }

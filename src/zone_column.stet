@@ -2,9 +2,9 @@
 import markup
 import ./axis { Axis }
 import ./depth { distance }
-import ./flags { label_height, spread }
+import ./layout
 import ./summary { Summary }
-import ./svg { label, px, rectangle, text_width }
+import ./svg { label, px, text_width }
 import ./tops { Top }
 
 pub const bar_width = 1000
@@ -37,7 +37,7 @@ pub fn ZoneColumn.new(summary: Summary, axis: Axis) -> ZoneColumn {
   for bar in bars { widest = max(widest, text_width(bar.name)) }
   ZoneColumn {
     width: padding + widest + leader_width + bar_width,
-    height: max(axis.height(), bars.size * label_height),
+    height: layout.height_for(bars.size, axis.height()),
     bars,
   }
 }
@@ -46,7 +46,7 @@ pub fn ZoneColumn.draw(self, header: Int) -> List<Html> {
   var parts = List<Html>()
   bar_x = @width - bar_width
   middles = @bars.map(bar => (bar.top + bar.base) / 2)
-  for index, y in spread(middles, @height) {
+  for index, y in layout.spread(middles, @height) {
     bar = @bars[index]
     tint = if index % 2 == 0 { "#f0dcc0" } else { "#d9b88c" }
     parts.push(
@@ -55,14 +55,12 @@ pub fn ZoneColumn.draw(self, header: Int) -> List<Html> {
     parts.push(
       "<path class='zone-leader' fill='none' stroke='{color}' stroke-width='0.8' d='M{px(bar_x - 2300)} {px(y)}h3L{px(bar_x - 400)} {px(middles[index])}h4'/>\n"
     )
-    parts.push(label(bar_x - leader_width, y + 400, "end", bar.name))
+    parts.push(label(bar_x - leader_width, layout.baseline_at(y), "end", bar.name))
   }
 
-  parts + [
-    rectangle(0, -header, @width, header, "frame"),
-    rectangle(0, 0, @width, @height, "frame"),
-    label(@width / 2, 1500 - header, "middle strong", heading),
-  ]
+  parts.append(layout.frames(@width, header, @height))
+  parts.push(layout.heading(@width / 2, header, heading))
+  parts
 }
 
 const color = "#6b3e0f"
