@@ -5,12 +5,13 @@ import ./axis { Axis }
 import ./config { NamedCutoff }
 import ./flags
 import ./input { Invalid }
-import ./layout
+import ./layout { gutter, line_height }
 import ./listing
 import ./report
 import ./study { Study }
-import ./svg { group, label, px, rule, text_width }
-import ./track { gutter }
+import ./svg { average_text_width, group, label, px, rule }
+import ./tables
+import ./track
 import ./wrap
 import ./zone_column { ZoneColumn }
 
@@ -18,8 +19,6 @@ const style: Html = embed "style.html"
 
 const margin = 2000
 const depths_width = 12_800
-const line_height = 1700
-const character_width = 680  // This is a generous average, since the reader's font isn't known.
 
 // A line of the heading.
 data Line { class: Text, text: Text }
@@ -68,7 +67,7 @@ fn key(has_tops: Bool) -> List<Html> {
   ] {
     parts.push("<path class='{class}' stroke='#222' d='M{px(x)} -4h26'/>\n")
     parts.push(label(x + 3200, 0, "faint", meaning))
-    x += 4800 + meaning.size * character_width
+    x += 4800 + average_text_width(meaning)
   }
 
   parts.push("<path d='M{px(x)} -7l5 3l-5 3z'/>\n")
@@ -140,42 +139,6 @@ fn columns(study: Study, axis: Axis, header: Int) -> (List<Html>, Int, Int) {
   (flags.bands(study, axis, x, "band") + parts, x + flags.width, height)
 }
 
-const cell_width = 10_400
-
-// Returns the table, and its height. `edges` has where each column ends.
-fn draw_table(rows: [List<Text>], edges: [Int]) -> (List<Html>, Int) {
-  var parts = List<Html>(), y = 0
-  for index, row in rows {
-    if index == 1 or index == rows.size - 1 {
-      parts.push(rule((0, y + 500), (edges[row.size - 1], y + 500), "major"))
-    }
-
-    y += line_height
-    class = if index == 0 or index == rows.size - 1 { "end strong" } else { "end" }
-    for column, cell in row {
-      if not cell.is_empty() { parts.push(label(edges[column], y, class, cell)) }
-    }
-  }
-
-  (parts, y)
-}
-
-fn layer_table(study: Study) -> (List<Html>, Int) {
-  rows = report.rows(study)
-  draw_table(rows, List.filled_by(rows[0].size, column => (column + 1) * cell_width))
-}
-
-// Where each column ends, if it's as wide as its widest cell.
-fn fitted_edges(rows: [List<Text>]) -> List<Int> {
-  var edges = List<Int>(), x = 0
-  for column in 0..rows[0].size {
-    x += gutter + (rows.map(row => text_width(row[column])).max() else panic("there's a heading"))
-    edges.push(x)
-  }
-
-  edges
-}
-
 pub fn draw(study: Study) -> Text {
   header = study.config.tracks.map(each => track.header_height(study, each)).max()
     else fail Invalid { message: "a chart needs \"tracks\"" }
@@ -187,13 +150,13 @@ pub fn draw(study: Study) -> Text {
     study.config.depth_scale,
   )
 
-  var y = margin + 1600, width = max(min_width, study.title.char_count() * 2 * character_width)
+  var y = margin + 1600, width = max(min_width, 2 * average_text_width(study.title))
   var parts: List<Html> = [label(0, y, "title", study.title)]
   y += 400
   for line in heading(study) {
     y += line_height
     parts.push(label(0, y, line.class, line.text))
-    width = max(width, line.text.char_count() * character_width)
+    width = max(width, average_text_width(line.text))
   }
 
   y += line_height
@@ -203,16 +166,14 @@ pub fn draw(study: Study) -> Text {
   (body, body_width, body_height) = columns(study, axis, header)
   parts.push(group(0, y, "columns", body))
   y += body_height + line_height
-  (table_parts, table_height) = layer_table(study)
-  parts.push(group(0, y, "table", table_parts))
-  y += table_height
+  layer_table = tables.with_even_columns(report.rows(study))
+  parts.push(group(0, y, "table", layer_table.parts))
+  y += layer_table.height
   if study.summary is some(summary) {
-    rows = report.summary_rows(summary, study.config)
-    edges = fitted_edges(rows)
-    (summary_parts, summary_height) = draw_table(rows, edges)
-    parts.push(group(0, y + line_height, "summary", summary_parts))
-    y += line_height + summary_height
-    width = max(width, edges[edges.size - 1])
+    zone_table = tables.with_fitted_columns(report.summary_rows(summary, study.config))
+    parts.push(group(0, y + line_height, "summary", zone_table.parts))
+    y += line_height + zone_table.height
+    width = max(width, zone_table.width)
   }
 
   document(

@@ -3,6 +3,9 @@
 import markup
 import ./svg { label, rectangle }
 
+pub const gutter = 1200       // Without it, a curve would seem to run on into the next track.
+pub const line_height = 1700  // for the text above and below the columns
+
 // One around the header, which is `header` tall, and one around the body.
 pub fn frames(width: Int, header: Int, height: Int) -> List<Html> {
   [rectangle(0, -header, width, header, "frame"), rectangle(0, 0, width, height, "frame")]

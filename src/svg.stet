@@ -25,6 +25,10 @@ pub fn text_width(text: Str) -> Int {
 // The same for the class `small`, whose font is 9 pixels and not 11.
 pub fn small_text_width(text: Str) -> Int { (text_width(text) * 9).ceil_div(11) }
 
+// A generous average, which is enough for the title, the lines below it and the key. text_width
+// allows for the worst case, so using it for those would widen the page and move the key's parts.
+pub fn average_text_width(text: Str) -> Int { text.char_count() * 680 }
+
 pub fn rule(from: (Int, Int), to: (Int, Int), class: Str) -> Html {
   "<path class='{class}' d='M{px(from.0)} {px(from.1)}L{px(to.0)} {px(to.1)}'/>\n"
 }

@@ -4,14 +4,13 @@ import ./axis { Axis }
 import ./caption { Line, inset }
 import ./config { Curve, Shading, Track }
 import ./curve { Trace }
-import ./layout
+import ./layout { gutter }
 import ./scale { Scale }
 import ./shading
 import ./study { Study }
 import ./svg { label, px, rule, small_text_width }
 import ./wrap { Plot, width }
 
-pub const gutter = 1200  // Without it, a curve would seem to run on into the next track.
 const line_height = 1400
 const palette: List<Text> = ["#1b7f3b", "#c0272d", "#1f5fbf", "#222222", "#8a3fa0", "#b36b00"]
 
