@@ -146,7 +146,7 @@ test "an MD label gives the length of hole at its depth, wherever there are read
 
 test "each heading in the column of depths is over its own labels" {
   page = picture.draw("MD,GR,RT\n20,1,1\n30,1,1", "0,60", teams.usual)
-  labels = page.shapes.filter(shape => shape.column == "depths" and not shape.text().is_empty())
+  labels = page.labels("depths")
   expect labels
       .group_by(label => label.attribute("x"))
       .values()
@@ -219,29 +219,24 @@ test "the key has each stroke beside its meaning" {
 }
 
 test "what was assumed is noted on the chart" {
-  expect plain_page().find("chart", "note").map(note => note.text())
+  expect plain_page().texts("chart", "note")
     == ["The survey ends at 0 m. Below that, the hole is taken to go straight on."]
   slanted = picture.draw("MD,GR,RT\n1,30,20\n2,30,20", "0,60\n9,60", teams.usual)
-  expect slanted.find("chart", "note").map(note => note.text())
+  expect slanted.texts("chart", "note")
     == ["The survey has no azimuth column (AZI), so the hole is taken to keep one bearing."]
 }
 
 test "the table reads across in rows, under headings in the team's unit" {
   in_feet = teams.usual_with(`"depth_unit": "ft"`)
   page = picture.draw("MD,GR,RT\n10,30,20\n12,30,20", "0,60", in_feet)
-  cells = page.shapes.filter(shape => shape.column == "table" and not shape.text().is_empty())
-  expect cells
-      .group_by(cell => cell.attribute("y"))
-      .values()
-      .map(row => row.map(cell => cell.text()).join("|"))
-    == [
-      "Layer|Top MD|Base MD|Top TVD|Base TVD|Thickness (ft)",
-      "1|10.00|12.00|5.00|6.00|1.00",
-      "Total|1.00",
-    ]
+  expect page.rows("table").map(row => row.map(cell => cell.text()).join("|")) == [
+    "Layer|Top MD|Base MD|Top TVD|Base TVD|Thickness (ft)",
+    "1|10.00|12.00|5.00|6.00|1.00",
+    "Total|1.00",
+  ]
 
-  expect cells.group_by(cell => cell.attribute("x")).values().map(column => column.size)
-    == [3, 2, 2, 2, 2, 3]
+  by_column = page.labels("table").group_by(cell => cell.attribute("x")).values()
+  expect by_column.map(column => column.size) == [3, 2, 2, 2, 2, 3]
   expect page.source.contains(">Total 1.00 ft in 1 qualifying layer<")
 }
 
@@ -252,14 +247,6 @@ test "labels are anchored where they're placed, and a cutoff's mark doesn't look
   expect amount(page.style("cutoff"), "stroke-width") >= 2.5
 }
 
-// The summary's cells, a row at a time.
-fn summary_on(page: Picture) -> List<List<picture.Shape>> {
-  page.shapes
-    .filter(shape => shape.column == "summary" and not shape.text().is_empty())
-    .group_by(cell => cell.attribute("y"))
-    .values()
-}
-
 fn page_with_tops(tops_csv: Str) -> Picture {
   averaging = teams.usual_with(`"averages": ["rt"]`)
   picture.draw("MD,GR,RT\n1,30,20\n2,30,40\n3,90,1", "0,0", averaging, tops_csv)
@@ -267,7 +254,7 @@ fn page_with_tops(tops_csv: Str) -> Picture {
 
 test "the summary is below the table of layers, and only if there are tops" {
   page = page_with_tops("NAME,MD\nA & B,1.5\nC,2")
-  rows = summary_on(page)
+  rows = page.rows("summary")
   expect rows.map(row => row.map(cell => cell.text()).join("|")) == [
     "Zone|Top TVD|Base TVD|Gross (m)|Logged (m)|Net (m)|N/G|rt",
     "(above)|1.00|1.50|0.50|0.50|0.50|1.000|30.0000",
@@ -283,7 +270,7 @@ test "the summary is below the table of layers, and only if there are tops" {
 
 test "the summary and the page widen for a long name" {
   page = page_with_tops("NAME,MD\n{"W".repeat(100)},1")
-  row = summary_on(page)[1]
+  row = page.rows("summary")[1]
   expect row[0].spot().x > 100.0 * 11.0
     and row[row.size - 1].spot().x < page.shapes[0].size("width")
   for at in 1..row.size {
@@ -297,30 +284,26 @@ fn zone_page(tops_csv: Str) -> Picture {
   picture.draw(two_sands, "0,0\n99,0", teams.usual, "NAME,TVD\n{tops_csv}", only: "ness")
 }
 
-fn texts(page: Picture, column: Str, class: Str) -> List<Text> {
-  page.find(column, class).map(shape => shape.text())
-}
-
 test "a zone's chart is headed by its name and total, and has its table and summary" {
   page = zone_page("Thin,10.2\nNess,10.5\nEtive,14.5\nDunlin,14.8")
-  expect texts(page, "chart", "strong") == ["Zone Ness, from 10.50 to 14.50 m"]
-  expect texts(page, "chart", "thickness") == ["Total 2.00 m in 1 qualifying layer"]
-  expect texts(page, "table", "end") == ["2", "11.00", "13.00", "11.00", "13.00", "2.00"]
-  expect texts(page, "flags", "small end faint") == ["#2"]
-  expect summary_on(page)[1..].map(row => row.map(cell => cell.text()).join("|"))
+  expect page.texts("chart", "strong") == ["Zone Ness, from 10.50 to 14.50 m"]
+  expect page.texts("chart", "thickness") == ["Total 2.00 m in 1 qualifying layer"]
+  expect page.texts("table", "end") == ["2", "11.00", "13.00", "11.00", "13.00", "2.00"]
+  expect page.texts("flags", "small end faint") == ["#2"]
+  expect page.rows("summary")[1..].map(row => row.map(cell => cell.text()).join("|"))
     == ["Ness|10.50|14.50|4.00|3.00|2.00|0.667", "Total|10.50|14.50|4.00|3.00|2.00|0.667"]
 
   // The other zones are on the axis too, but aren't shown.
-  expect texts(page, "zones", "end") == ["Ness"]
+  expect page.texts("zones", "end") == ["Ness"]
   [top, base] = page.find("columns", "top").map(line => line.line().0.y) else panic("it has two")
   expect is_near(top, page.ruler().y(10.5)) and is_near(base, page.ruler().y(14.5))
 }
 
 test "the heading says so if a layer is cut" {
   page = zone_page(each("Ness,12.75\nEtive,20", "Ness,0\nEtive,1.25"))
-  expect texts(page, "chart", "strong")[0].ends_with(" m. Layers are cut at its top and base.")
-  expect texts(page, "chart", "thickness") == ["Total 0.25 m in 1 qualifying layer"]
-  expect texts(page, "flags", "thickness") == ["0.25 m"]
+  expect page.texts("chart", "strong")[0].ends_with(" m. Layers are cut at its top and base.")
+  expect page.texts("chart", "thickness") == ["Total 0.25 m in 1 qualifying layer"]
+  expect page.texts("flags", "thickness") == ["0.25 m"]
 }
 
 test "a zone can be charted even if the whole well is too tall" {
@@ -350,25 +333,25 @@ test "a zone's axis and tracks are those of a log with just its readings, and it
   })
 
   inside = List.filled_by(beds.size, at => at).filter(at => top <= F64(at + 1) <= base)
-  if inside.is_empty() { return }  // That's refused, as main.tests shows.
+  if inside.is_empty() { return }  // That's refused, as command/only.tests shows.
   close = teams.usual_with(`"max_gap": 2, "depth_scale": 50`)
   page =
     picture.draw("MD,GR,RT\n{rows.join("\n")}", "0,0", close, "NAME,TVD\nA,{top}\nB,{base}", "A")
   trimmed = picture.draw("MD,GR,RT\n{inside.map(at => rows[at]).join("\n")}", "0,0", close)
   expect tracks_on(page) == tracks_on(trimmed)
-  expect texts(page, "depths", "middle strong") == texts(trimmed, "depths", "middle strong")
+  expect page.texts("depths", "middle strong") == trimmed.texts("depths", "middle strong")
 
   ruler = page.ruler()
-  listed = page.find("table", "end").chunks(6).map(row => row.map(cell => cell.number()))
+  listed = page.layer_rows()
   (flags, bands) = (page.find("flags", "flag"), page.find("columns", "band"))
   expect flags.size == listed.size and bands.size == listed.size
-  expect texts(page, "flags", "thickness") == listed.map(row => "{row[5].to_fixed(2)} m")
-  expect texts(page, "flags", "small end faint") == listed.map(row => "#{row[0]}")
+  expect page.texts("flags", "thickness") == listed.map(row => "{row.thickness} m")
+  expect page.texts("flags", "small end faint") == listed.map(row => "#{row.number}")
   for index, row in listed {
     for bar in [flags[index], bands[index]] {
-      for side, y in [bar.spot().y, bar.spot().y + bar.size("height")] {
+      for (end, y) in [(row.top, bar.spot().y), (row.base, bar.spot().y + bar.size("height"))] {
         // The table's depths are rounded, which at this scale is up to 0.38 of a pixel.
-        expected = ruler.y(row[3 + side].clamp(ruler.first.depth, ruler.last.depth))
+        expected = ruler.y(F64(end).clamp(ruler.first.depth, ruler.last.depth))
         expect (y - expected).abs() <= 0.38
       }
     }

@@ -37,7 +37,7 @@ test "each flag leads to its own thickness, and by its number to its row of the 
 ) {
   page = well.chart()
   (runs, flags) = (runs_of_sand(well), page.find("flags", "flag"))
-  table_rows = page.find("table", "end").chunks(6).map(row => row.map(cell => cell.number()))
+  table_rows = page.layer_rows()
   expect table_rows.size == runs.size
   for index, (first, last) in runs {
     middle = flags[index].spot().y + flags[index].size("height") / 2.0
@@ -46,18 +46,17 @@ test "each flag leads to its own thickness, and by its number to its row of the 
         .first_where(lines => is_near(lines[0].0.y, middle))
       else panic("a flag has no leader")
     baseline = leader[leader.size - 1].1.y + 4.0
-    [thickness, number] = page.shapes
-        .filter(shape => shape.column == "flags" and not shape.text().is_empty())
+    [thickness, number] = page.labels("flags")
         .filter(text => is_near(text.spot().y, baseline))
         .map(text => text.text())
       else panic("a leader ends at two labels")
 
     row = table_rows[index]
-    expect number == "#{row[0]}" and row[0] == F64(index + 1)
-    expect thickness == "{row[5].to_fixed(2)} {well.unit.name}"
-    expect (row[1], row[2]) == (well.measured(first), well.measured(last))
-    expect (row[3] - well.vertical(first)).abs() <= 0.0051
-    expect (row[4] - well.vertical(last)).abs() <= 0.0051
+    expect number == "#{row.number}" and row.number == index + 1
+    expect thickness == "{row.thickness} {well.unit.name}"
+    expect (F64(row.top_md), F64(row.base_md)) == (well.measured(first), well.measured(last))
+    expect (F64(row.top) - well.vertical(first)).abs() <= 0.0051
+    expect (F64(row.base) - well.vertical(last)).abs() <= 0.0051
   }
 }
 

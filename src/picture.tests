@@ -2,6 +2,7 @@
 // with the modules that draw it.
 import ./chart
 import ./config
+import ./depth { Length }
 import ./log_file
 import ./study { Study }
 import ./survey
@@ -19,6 +20,12 @@ pub data Picture { source: Text, shapes: List<Shape> }
 pub fn is_near(a: F64, b: F64) -> Bool { (a - b).abs() <= 0.03 }
 
 fn number(text: Str) -> F64 { text.to_float() else panic("{text} isn't a number") }
+
+// A depth or a thickness, which is always printed with two places.
+pub fn length(text: Str) -> Length {
+  if Length.read(text) is some(value) and value.text() == text { return value }
+  panic("{text} isn't a length")
+}
 
 fn between(text: Str, start: Str, end: Str) -> Text? {
   (try text.cut_text(start).1).cut_text(end).0
@@ -110,6 +117,39 @@ pub fn draw(
 
 pub fn Picture.find(self, column: Str, class: Str) -> List<Shape> {
   @shapes.filter(shape => shape.column == column and shape.class() == class)
+}
+
+pub fn Picture.texts(self, column: Str, class: Str) -> List<Text> {
+  @find(column, class).map(shape => shape.text())
+}
+
+// All of the text in a column, of any class.
+pub fn Picture.labels(self, column: Str) -> List<Shape> {
+  @shapes.filter(shape => shape.column == column and not shape.text().is_empty())
+}
+
+// The cells of "table" or "summary", a row at a time. A blank cell isn't drawn.
+pub fn Picture.rows(self, table: Str) -> List<List<Shape>> {
+  @labels(table).group_by(cell => cell.attribute("y")).values()
+}
+
+pub data LayerRow {
+  number: Int,
+  top_md: Length,
+  base_md: Length,
+  top: Length,
+  base: Length,
+  thickness: Length,
+}
+
+// The table of layers, without its heading and total, which are in bold.
+pub fn Picture.layer_rows(self) -> List<LayerRow> {
+  @find("table", "end").group_by(cell => cell.attribute("y")).values().map(cells => {
+    [top_md, base_md, top, base, thickness] =
+      cells[1..].map(cell => length(cell.text())) else panic("a row has six cells")
+    place = cells[0].text().to_int() else panic("a row begins with its layer's number")
+    LayerRow { number: place, top_md, base_md, top, base, thickness }
+  })
 }
 
 // The lower of a column's two frames. The other is around its header.

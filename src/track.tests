@@ -79,7 +79,7 @@ test "a header gives each curve's unit, color and the ends of its scale" {
 
 test "a header says which crossing is shaded, and in what color" {
   page = sample_page()
-  expect page.find("track 1", "small middle").map(label => label.text()) == ["GR left of NPHI"]
+  expect page.texts("track 1", "small middle") == ["GR left of NPHI"]
   expect page.find("track 1", "shade").map(swatch => swatch.attribute("fill")) == ["#abcdef"]
 }
 
@@ -293,5 +293,5 @@ test "a long name and unit go above the ends of their scale, and a short one bet
 test "a decade has no label if that would reach the next column" {
   (right, labels) = each(("1100", "1 10 100 1000"), ("1100000", "1 10 100 1000 10000 100000"))
   page = picture.draw("MD,RT,NPHI,GR\n1,1,1,1", "0,0", team.replace("2000", right))
-  expect page.find("track 2", "small middle faint").map(label => label.text()).join(" ") == labels
+  expect page.texts("track 2", "small middle faint").join(" ") == labels
 }

@@ -121,10 +121,6 @@ fn Hole.joins(self) -> List<(Int, Int)> {
     .filter(((a, b)) => (a - b).abs() == 1 and @readings[max(a, b)].step != :gap)
 }
 
-fn Hole.table_rows(self) -> List<List<F64>> {
-  @page.find("table", "end").chunks(6).map(row => row.map(cell => cell.number()))
-}
-
 fn Hole.y(self, at: Int) -> F64 { @page.ruler().y(F64(@vertical[at])) }
 
 test "unbroken good rock is in one layer, if the hole was breaking new depth either way" (
@@ -132,7 +128,7 @@ test "unbroken good rock is in one layer, if the hole was breaking new depth eit
   minimum: Minimum,
 ) {
   hole = drill(readings, minimum)
-  rows = hole.table_rows()
+  rows = hole.page.layer_rows()
   for first in 0..readings.size {
     for last in first..readings.size {
       if not hole.is_good_between(first, last) or not hole.is_thick_enough(first, last, minimum) {
@@ -144,8 +140,8 @@ test "unbroken good rock is in one layer, if the hole was breaking new depth eit
         continue
       }
 
-      ends = [first, last].map(at => F64(rounded(hole.vertical[at])))
-      expect rows.any(row => ends.all(end => row[3] <= end <= row[4]))
+      ends = [first, last].map(at => rounded(hole.vertical[at]))
+      expect rows.any(row => ends.all(end => row.top <= end <= row.base))
     }
   }
 }
@@ -154,28 +150,26 @@ test "all of the hole from a layer's top to its base is good, and no depth is co
   readings: Readings,
 ) {
   hole = drill(readings)
-  rows = hole.table_rows()
+  rows = hole.page.layer_rows()
   for index, row in rows {
-    [top, base] = [row[1], row[2]].filter_map(end => hole.measured.find_where(at => F64(at) == end))
-      else panic("a layer ends at two readings")
+    [top, base] = [row.top_md, row.base_md].filter_map(
+      end => hole.measured.find_where(at => Length(at) == end)
+    ) else panic("a layer ends at two readings")
     expect hole.is_good_between(top, base)
-    expect row[3] < row[4] and rows[..index].all(above => above[4] <= row[3])
+    expect row.top < row.base and rows[..index].all(above => above.base <= row.top)
   }
 }
 
 test "the table and the flags have just the model's layers" (readings: Readings, minimum: Minimum) {
   hole = drill(readings, minimum)
   expected = hole.layers(minimum)
-  (rows, flags) = (hole.table_rows(), hole.page.find("flags", "flag"))
+  (rows, flags) = (hole.page.layer_rows(), hole.page.find("flags", "flag"))
   expect rows.size == expected.size and flags.size == expected.size
   for index, (top, base) in expected {
-    expect rows[index][..5] == [
-      F64(index + 1),
-      F64(hole.measured[top]),
-      F64(hole.measured[base]),
-      F64(rounded(hole.vertical[top])),
-      F64(rounded(hole.vertical[base])),
-    ]
+    row = rows[index]
+    expect row.number == index + 1
+    expect (row.top_md, row.base_md) == (Length(hole.measured[top]), Length(hole.measured[base]))
+    expect (row.top, row.base) == (rounded(hole.vertical[top]), rounded(hole.vertical[base]))
     expect is_near(flags[index].spot().y, hole.y(top))
     expect is_near(flags[index].spot().y + flags[index].size("height"), hole.y(base))
   }
@@ -294,7 +288,7 @@ fn drill_with_tops(readings: Readings, picks: Picks) -> Hole {
 }
 
 fn Hole.notes_on_tops(self) -> List<Text> {
-  @page.find("chart", "note").map(note => note.text()).filter(text => text.starts_with("The top "))
+  @page.texts("chart", "note").filter(text => text.starts_with("The top "))
 }
 
 test "a zone never holds rock from before its top along the hole without a note" (

@@ -7,7 +7,7 @@ fn chart_with(tops_csv: Str) -> Picture {
   picture.draw("MD,GR,RT\n101,30,20\n109,30,20", "0,0", teams.usual, "NAME,TVD\n{tops_csv}")
 }
 
-fn names(page: Picture) -> List<Text> { page.find("zones", "end").map(name => name.text()) }
+fn names(page: Picture) -> List<Text> { page.texts("zones", "end") }
 fn names_with(tops_csv: Str) -> Text { names(chart_with(tops_csv)).join(" ") }
 
 test names_with {
