@@ -1,30 +1,13 @@
 // These tests read the finished SVG back, as its reader would.
-import ./config
-import ./log_file
 import ./made_up { MadeUp }
-import ./picture { Picture, is_near }
-import ./survey
+import ./picture { Picture, is_near, length, number }
 import ./teams
 
 // At 1:200, this is how many pixels a meter takes.
 const meter = 96.0 / 0.0254 / 200.0
 
-fn chart_of(rows: [Text], inclination: Int) -> Text {
-  settings = config.read(teams.usual)
-  found = log_file.read("MD,GR,RT\n{rows.join("\n")}", settings)
-  draw(Study("Test", found, survey.read("MD,INC\n0,{inclination}\n999,{inclination}"), settings))
-}
-
-fn after(text: Str, mark: Str) -> Str { text.cut_text(mark).1 else panic("{mark} isn't there") }
-fn between(text: Str, start: Str, end: Str) -> Str { after(text, start).cut_text(end).0 }
-fn number(text: Str) -> F64 { text.to_float() else panic("{text} isn't a number") }
-
-fn hundredths(text: Str) -> Int {
-  text.replace(".", "").to_int() else panic("{text} isn't a length")
-}
-
-fn elements(text: Str, class: Str) -> List<Str> {
-  text.lines().filter(line => line.contains("class='{class}'"))
+fn straight_page(rows: [Text], inclination: Int) -> Picture {
+  picture.draw("MD,GR,RT\n{rows.join("\n")}", "0,{inclination}\n999,{inclination}", teams.usual)
 }
 
 type Inclination = Int where 0 <= it <= 89
@@ -40,27 +23,24 @@ test "the labels, the table and both totals agree exactly" (
     }
   }
 
-  drawn = chart_of(rows, inclination)
-  labels = elements(between(drawn, "class='flags'", "</g>"), "thickness")
-    .map(line => hundredths(between(line, ">", " m<")))
-  expect labels.all(thickness => thickness >= 50)
-  expect elements(drawn, "flag").size == labels.size
-  expect hundredths(between(drawn, ">Total ", " m in")) == labels.sum()
-
-  table_text = after(drawn, "class='table'")
-  cells = elements(table_text, "end").map(line => hundredths(between(line, ">", "<")))
-  expect cells.chunks(6).map(row => row[5]) == labels
-  expect cells.chunks(6).map(row => row[4] - row[3]) == labels
-  expect hundredths(between(after(table_text, ">Total</text>"), ">", "<")) == labels.sum()
+  page = straight_page(rows, inclination)
+  labels = page.texts("flags", "thickness").map(text => length(text.trim_suffix(" m")))
+  total = labels.sum(thickness => thickness)
+  expect labels.all(thickness => thickness >= 0.5)
+  expect page.find("flags", "flag").size == labels.size
+  expect page.texts("chart", "thickness")[0].starts_with("Total {total} m in ")
+  expect page.layer_rows().map(row => row.thickness) == labels
+  expect page.layer_rows().map(row => row.base - row.top) == labels
+  expect page.rows("table").last()?.map(cell => cell.text()).join("|") == "Total|{total}"
 }
 
 test "a flag is level with its rock" {
-  drawn = chart_of(["0,99,20", "2,30,20", "4,30,20", "6,30,20", "8,30,9"], 60)
-  [flag] = elements(drawn, "flag") else panic("there's one layer")
-  expect (number(between(flag, " y='", "'")) - meter).abs() < 0.02
-  expect (number(between(flag, " height='", "'")) - 2.0 * meter).abs() < 0.02
-  expect drawn.contains(">Total 2.00 m in 1 qualifying layer<")
-  expect drawn.contains(">Cutoffs: GR ≤ 60, RT ≥ 10, thickness ≥ 0.50 m<")
+  page = straight_page(["0,99,20", "2,30,20", "4,30,20", "6,30,20", "8,30,9"], 60)
+  [flag] = page.find("flags", "flag") else panic("there's one layer")
+  expect (flag.spot().y - page.body("flags").spot().y - meter).abs() < 0.02
+  expect (flag.size("height") - 2.0 * meter).abs() < 0.02
+  expect page.texts("chart", "thickness") == ["Total 2.00 m in 1 qualifying layer"]
+  expect page.texts("chart", "plain") == ["Cutoffs: GR ≤ 60, RT ≥ 10, thickness ≥ 0.50 m"]
 }
 
 type Gamma = Int where -400 <= it <= 600
@@ -90,18 +70,15 @@ fn is_on_curve(gammas: [Gamma?], class: Str, x: F64, y: F64) -> Bool {
 
 test "every line that's drawn follows the readings, in the right stroke" (gammas: Gammas) {
   rows = List.filled_by(gammas.size, at => "{at},{gammas[at].map(value => "{value}") else ""},20")
-  curve = between(chart_of(rows, 0), "class='curve'", "</g>")
+  page = straight_page(rows, 0)
+  corner = page.body("track 1").spot()
   for class in ["on-scale", "wrapped", "wrapped-again"] {
-    for path in elements(curve, class) {
-      for run in between(path, " d='M", "'").split('M') {
-        points = run.split('L').map(pair => pair.split(' ').map(word => number(word)))
-        for end in 1..points.size {
-          for part in [0.0, 0.3, 0.5, 1.0] {
-            x = points[end - 1][0] * (1.0 - part) + points[end][0] * part
-            y = points[end - 1][1] * (1.0 - part) + points[end][1] * part
-            expect -0.001 <= x <= 220.001 and is_on_curve(gammas, class, x, y)
-          }
-        }
+    samples = if class == "on-scale" { 1 } else { 0 }  // The header's sample comes first.
+    for (from, to) in page.find("track 1", class)[samples..].flat_map(path => path.lines()) {
+      for part in [0.0, 0.3, 0.5, 1.0] {
+        x = from.x * (1.0 - part) + to.x * part - corner.x
+        y = from.y * (1.0 - part) + to.y * part - corner.y
+        expect -0.001 <= x <= 220.001 and is_on_curve(gammas, class, x, y)
       }
     }
   }

@@ -19,7 +19,7 @@ pub data Picture { source: Text, shapes: List<Shape> }
 // A chart's positions are each rounded to a hundredth of a pixel.
 pub fn is_near(a: F64, b: F64) -> Bool { (a - b).abs() <= 0.03 }
 
-fn number(text: Str) -> F64 { text.to_float() else panic("{text} isn't a number") }
+pub fn number(text: Str) -> F64 { text.to_float() else panic("{text} isn't a number") }
 
 // A depth or a thickness, which is always printed with two places.
 pub fn length(text: Str) -> Length {
