@@ -196,6 +196,56 @@ pub fn Ruler.y(self, depth: F64) -> F64 {
   @first.y + (depth - @first.depth) / (@last.depth - @first.depth) * (@last.y - @first.y)
 }
 
+// What a header says about one curve. `edge` and `span` are the left side and width of its track.
+// The tests put RT, and no other curve that's read this way, on a log scale.
+pub data Legend {
+  track: Text,
+  color: Text,
+  left: F64,
+  right: F64,
+  is_log: Bool,
+  edge: F64,
+  span: F64,
+  y: F64,
+}
+
+pub fn Picture.legend(self, name: Str) -> Legend {
+  title = @shapes.first_where(shape => shape.text() == name) else panic("{name} isn't named")
+  (track, y) = (title.column, title.spot().y)
+  frame = @body(track)
+  (edge, span) = (frame.spot().x, frame.size("width"))
+  [left] = @find(track, "small").filter(label => label.spot().y == y) else panic("no left end")
+  [right] =
+    @find(track, "small end").filter(label => label.spot().y == y) else panic("no right end")
+  if not (0.0 < left.spot().x - edge < 5.0 and 0.0 < edge + span - right.spot().x < 5.0) {
+    panic("the ends of {name}'s scale aren't at the track's edges")
+  }
+
+  sample = @find(track, "on-scale").first_where(path => is_near(path.lines()[0].0.y, y + 5.0))
+    else panic("{name} has no sample of its stroke")
+  Legend {
+    track,
+    color: sample.attribute("stroke"),
+    left: left.number(),
+    right: right.number(),
+    is_log: name.starts_with("RT"),
+    edge,
+    span,
+    y,
+  }
+}
+
+// Where a value would be if the scale went on past the track's edges.
+pub fn Legend.x(self, value: F64) -> F64 {
+  part = if @is_log {
+    (value / @left).ln() / (@right / @left).ln()
+  } else {
+    (value - @left) / (@right - @left)
+  }
+
+  @edge + part * @span
+}
+
 // What the chart's style sheet sets for a class. Of two rules, the later one wins.
 pub fn Picture.style(self, class: Str) -> Map<Text, Text> {
   sheet = between(@source, "<style>", "</style>") else panic("there's no style sheet")

@@ -13,3 +13,17 @@ pub fn extended(team: Str, settings: Str) -> Text {
 
 pub fn usual_with(settings: Str) -> Text { extended(usual, settings) }
 pub fn gamma_with(settings: Str) -> Text { extended(gamma, settings) }
+
+// It has each kind of cutoff, both kinds of scale, some shading, and a color and a unit of its own.
+pub const detailed = """
+  \{"cutoffs": [
+    \{"curve": "GR", "max": 60}, \{"curve": "gr", "min": -5}, \{"curve": "NPHI", "min": 0.1, "max": 0.3},
+    \{"curve": "RT", "min": 10, "max": 5000}
+  ], "tracks": [
+    \{"curves": [
+      \{"curve": "NPHI", "left": 0.45, "right": -0.15, "color": "#123456", "unit": "v/v"},
+      \{"curve": "GR", "left": 0, "right": 150}
+    ], "shading": [\{"curve": "GR", "left_of": "NPHI", "color": "#abcdef"}]},
+    \{"scale": "log", "curves": [\{"curve": "RT", "left": 0.2, "right": 2000}]}
+  ]}
+  """

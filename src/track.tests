@@ -1,86 +1,10 @@
 // These tests find a value on the page as a reader would, by the track's header and the TVD labels.
 import ./made_up { MadeUp }
 import ./picture { Picture, Shape, Spot, is_near }
+import ./teams
 
-// What a header says about one curve. `edge` and `span` are the left side and width of its track.
-data Legend {
-  track: Text,
-  color: Text,
-  left: F64,
-  right: F64,
-  is_log: Bool,
-  edge: F64,
-  span: F64,
-  y: F64,
-}
-
-fn legend_of(page: Picture, name: Str) -> Legend {
-  title = page.shapes.first_where(shape => shape.text() == name) else panic("{name} isn't named")
-  (track, y) = (title.column, title.spot().y)
-  frame = page.body(track)
-  (edge, span) = (frame.spot().x, frame.size("width"))
-  [left] = page.find(track, "small").filter(label => label.spot().y == y) else panic("no left end")
-  [right] =
-    page.find(track, "small end").filter(label => label.spot().y == y) else panic("no right end")
-  if not (0.0 < left.spot().x - edge < 5.0 and 0.0 < edge + span - right.spot().x < 5.0) {
-    panic("the ends of {name}'s scale aren't at the track's edges")
-  }
-
-  sample = page.find(track, "on-scale").first_where(path => is_near(path.lines()[0].0.y, y + 5.0))
-    else panic("{name} has no sample of its stroke")
-  Legend {
-    track,
-    color: sample.attribute("stroke"),
-    left: left.number(),
-    right: right.number(),
-    is_log: name.starts_with("RT"),
-    edge,
-    span,
-    y,
-  }
-}
-
-// Where a value would be if the scale went on past the track's edges.
-fn Legend.x(self, value: F64) -> F64 {
-  part = if @is_log {
-    (value / @left).ln() / (@right / @left).ln()
-  } else {
-    (value - @left) / (@right - @left)
-  }
-
-  @edge + part * @span
-}
-
-const team = """
-  \{"cutoffs": [
-    \{"curve": "GR", "max": 60}, \{"curve": "gr", "min": -5}, \{"curve": "NPHI", "min": 0.1, "max": 0.3},
-    \{"curve": "RT", "min": 10, "max": 5000}
-  ], "tracks": [
-    \{"curves": [
-      \{"curve": "NPHI", "left": 0.45, "right": -0.15, "color": "#123456", "unit": "v/v"},
-      \{"curve": "GR", "left": 0, "right": 150}
-    ], "shading": [\{"curve": "GR", "left_of": "NPHI", "color": "#abcdef"}]},
-    \{"scale": "log", "curves": [\{"curve": "RT", "left": 0.2, "right": 2000}]}
-  ]}
-  """
-
-fn sample_page() -> Picture {
-  picture.draw("~C\nDEPT.M :\nRT.OHMM :\nNPHI.DEC :\nGR.API :\n~A\n1 1 1 1", "0,0", team)
-}
-
-test "a header gives each curve's unit, color and the ends of its scale" {
-  page = sample_page()
-  legends = ["NPHI (v/v)", "GR (API)", "RT (OHMM)"].map(name => legend_of(page, name))
-  expect legends.map(legend => (legend.track, legend.left, legend.right))
-    == [("track 1", 0.45, -0.15), ("track 1", 0.0, 150.0), ("track 2", 0.2, 2000.0)]
-  expect legends[0].color == "#123456"
-  expect Set.of(legends.map(legend => legend.color)).size == 3
-}
-
-test "a header says which crossing is shaded, and in what color" {
-  page = sample_page()
-  expect page.texts("track 1", "small middle") == ["GR left of NPHI"]
-  expect page.find("track 1", "shade").map(swatch => swatch.attribute("fill")) == ["#abcdef"]
+pub fn sample_page() -> Picture {
+  picture.draw("~C\nDEPT.M :\nRT.OHMM :\nNPHI.DEC :\nGR.API :\n~A\n1 1 1 1", "0,0", teams.detailed)
 }
 
 fn is_upright_at(shapes: [Shape], xs: [F64]) -> Bool {
@@ -96,7 +20,7 @@ test "each cutoff that's on scale is marked where its curve's header puts it" {
     ("RT (OHMM)", [10.0]),
   ]
   for (name, limits) in cases {
-    legend = legend_of(page, name)
+    legend = page.legend(name)
     marks =
       page.find(legend.track, "cutoff").filter(mark => mark.attribute("stroke") == legend.color)
     expect is_upright_at(marks, limits.map(limit => legend.x(limit)))
@@ -111,7 +35,7 @@ test "each cutoff that's on scale is marked where its curve's header puts it" {
 
 test "a linear grid is in tenths of the scale" {
   page = sample_page()
-  legend = legend_of(page, "GR (API)")
+  legend = page.legend("GR (API)")
   expect is_upright_at(page.find("track 1", "major"), [legend.x(75.0)])
   expect is_upright_at(
     page.find("track 1", "minor"),
@@ -121,7 +45,7 @@ test "a linear grid is in tenths of the scale" {
 
 test "a log grid has its lines and labels at the decades" {
   page = sample_page()
-  legend = legend_of(page, "RT (OHMM)")
+  legend = page.legend("RT (OHMM)")
   labels = page.find("track 2", "small middle faint")
   expect labels.map(label => label.text()) == ["1", "10", "100", "1000"]
   expect labels.all(label => is_near(label.spot().x, legend.x(label.number())))
@@ -129,10 +53,12 @@ test "a log grid has its lines and labels at the decades" {
 }
 
 test "a track's grid follows its first curve" {
-  two_scales =
-    team.replace(`"right": 2000}`, `"right": 2000}, {"curve": "RXO", "left": 1, "right": 50}`)
+  two_scales = teams.detailed.replace(
+    `"right": 2000}`,
+    `"right": 2000}, {"curve": "RXO", "left": 1, "right": 50}`,
+  )
   page = picture.draw("MD,RT,RXO,NPHI,GR\n1,1,1,1,1", "0,0", two_scales)
-  legend = legend_of(page, "RT")
+  legend = page.legend("RT")
   expect is_upright_at(
     page.find("track 2", "major"),
     [1.0, 10.0, 100.0, 1000.0].map(value => legend.x(value)),
@@ -155,7 +81,7 @@ fn touches(line: (Spot, Spot), spot: Spot) -> Bool {
 
 // Where each of a curve's readings belongs, before it's wrapped.
 fn spots_of(well: MadeUp, page: Picture, name: Str) -> List<Spot?> {
-  (legend, ruler) = (legend_of(page, name), page.ruler())
+  (legend, ruler) = (page.legend(name), page.ruler())
   List.filled_by(well.readings.size, at => {
     well.value(name, at).map(value => Spot { x: legend.x(value), y: ruler.y(well.vertical(at)) })
   })
@@ -181,7 +107,7 @@ test "a curve is drawn just where its readings run, by its header and the TVD la
   which: Name,
 ) {
   (page, name) = (well.chart(), which.name.upper_ascii())
-  (legend, spots) = (legend_of(page, name), spots_of(well, page, name))
+  (legend, spots) = (page.legend(name), spots_of(well, page, name))
   true_lines = List.filled_by(spots.size, end => line_to(well, spots, end)).filter_map(line => line)
   top = page.body(legend.track).spot().y
 
@@ -236,7 +162,7 @@ fn covers(polygon: Shape, spot: Spot) -> Bool {
 
 test "shading is just between curves that have crossed, and never over a gap" (well: MadeUp) {
   page = well.chart()
-  (legend, ruler) = (legend_of(page, "GR"), page.ruler())
+  (legend, ruler) = (page.legend("GR"), page.ruler())
   (gamma, porosity) = (spots_of(well, page, "GR"), spots_of(well, page, "NPHI"))
   polygons = page.shapes.filter(shape => shape.source.starts_with("<polygon"))
   for end in 1..well.readings.size {
@@ -260,38 +186,4 @@ test "shading is just between curves that have crossed, and never over a gap" (w
         == expected
     }
   }
-}
-
-const long_names = """
-  \{"cutoffs": [\{"curve": "Neutron Porosity", "min": 0.1}], "tracks": [
-    \{"curves": [\{"curve": "Neutron Porosity", "left": 0.45, "right": -0.15, "unit": "decimal fraction"}]},
-    \{"scale": "log", "curves": [
-      \{"curve": "ACOUSTIC_IMPEDANCE", "left": 4000, "right": 14000, "unit": "kPa.s/m"},
-      \{"curve": "RT", "left": 0.2, "right": 2000}
-    ]}
-  ]}
-  """
-
-// A track's names and the ends of its scales, a line at a time.
-fn header_lines(page: Picture, track: Str) -> List<Text> {
-  ["small", "middle strong", "small end"]
-    .flat_map(class => page.find(track, class))
-    .sorted_by(label => label.spot().y)
-    .group_by(label => label.attribute("y"))
-    .values()
-    .map(line => line.map(label => label.text()).join(" | "))
-}
-
-test "a long name and unit go above the ends of their scale, and a short one between them" {
-  log = "MD,Neutron Porosity,ACOUSTIC_IMPEDANCE,RT\n100,0.2,6000,20\n101,0.3,7000,30\n"
-  page = picture.draw(log, "0,0\n500,0", long_names)
-  expect header_lines(page, "track 1") == ["Neutron Porosity", "(decimal fraction)", "0.45 | -0.15"]
-  expect header_lines(page, "track 2")
-    == ["ACOUSTIC_IMPEDANCE", "(kPa.s/m)", "4000 | 14000", "0.2 | RT | 2000"]
-}
-
-test "a decade has no label if that would reach the next column" {
-  (right, labels) = each(("1100", "1 10 100 1000"), ("1100000", "1 10 100 1000 10000 100000"))
-  page = picture.draw("MD,RT,NPHI,GR\n1,1,1,1", "0,0", team.replace("2000", right))
-  expect page.texts("track 2", "small middle faint").join(" ") == labels
 }
