@@ -36,9 +36,10 @@ These are the ones that neither SPEC.md nor README.md gives.
   Otherwise it's missing, and the file is refused.
 - A LAS header line's value ends at its last colon, so a LAS 2.0 well name may contain one. But a
   depth unit is looked for only before the first colon, and "TVD" or "vertical depth" anywhere after
-  it, even in "not TVD". Each unit that's found must be the team's, even if one line has two. A `STRT`
-  or `STOP` with its unit away from the dot gives a depth if it has just one number. `NULL.9999 :`,
-  `NULL-99.25` and `STOP DATE.` are refused, but `STEP2`, `STOP_DATE` and `STRT-X` are other names.
+  it, even in "not TVD". Each unit that's found must be the team's, even if one line has two. A
+  `STRT` or `STOP` with its unit away from the dot gives a depth if it has just one number.
+  `NULL.9999 :`, `NULL-99.25` and `STOP DATE.` are refused, but `STEP2`, `STOP_DATE` and `STRT-X`
+  are other names.
 - The config can name a LAS curve that was passed over as the depth for being vertical.
 - With an even number of steps, the default `max_gap` goes by the shorter of the middle two.
 - A survey that starts below depth zero is tied to a vertical hole at zero. Past either end of a
@@ -79,8 +80,8 @@ These are the ones that neither SPEC.md nor README.md gives.
   next column.
 - In a header, a line breaks before the unit or at a space, or else inside a word that's too wide. A
   shading's label breaks too. Scale ends that are too long to share a line each get their own.
-- The labels of thin layers and the names of thin zones move apart so as not to overlap, and each has
-  a line to its layer or zone.
+- The labels of thin layers and the names of thin zones move apart so as not to overlap, and each
+  has a line to its layer or zone.
 - A zone with no thickness is named on the chart if its top is on it. A zone that gives way to the
   next at the very top of the axis isn't.
 - With `--only`, the chart names just that zone, and draws just the tops at its top and base. A cut

@@ -1,43 +1,58 @@
 # welllog
 
-Draws a well's measurements as an SVG of parallel tracks against true vertical depth (TVD), and
-flags the rock layers that meet your cutoffs. Given formation tops, it also sums up each formation.
+welllog is for reservoir modelers who want to see where a well meets good rock, and how much of it
+there is. You give it the measurements that were logged along the hole, a survey of the hole's slant
+and your team's cutoffs, such as "gamma ray of 60 or less". It converts measured depth (MD), which
+is distance along the hole, to true vertical depth (TVD). It then draws the measurements side by
+side as an SVG chart, and flags the layers of rock that meet all of the cutoffs.
+
+## A first run
+From this folder, build the program and list the layers in the example well:
 
     stet build -o tmp/welllog
-    tmp/welllog example/tern-7.las -s example/survey.csv -c example/team.json -o tmp/tern-7.svg
     tmp/welllog example/tern-7.las -s example/survey.csv -c example/team.json --table
 
-Without `-o`, the chart is printed. `--table` gives just its table of layers, as text, and `--title`
-names it. `--tops` adds formations to the chart, and `--zones` then gives just their summary, as
-CSV. `--only NAME` narrows any of those to one formation. The exit code is 1 for a mistake in an
-input, 2 for a wrong command line or a file that can't be read, and 3 if the output can't be written.
-The output never replaces one of the inputs.
+    Layer   Top MD  Base MD  Top TVD  Base TVD  Thickness (m)
+        1  2414.00  2421.80  2224.50   2230.91           6.41
+        2  2423.20  2427.40  2232.06   2235.50           3.44
+        3  2429.60  2436.80  2237.30   2243.17           5.87
+        4  2441.60  2442.60  2247.08   2247.89           0.81
+        5  2443.60  2444.80  2248.70   2249.67           0.97
+        6  2453.20  2456.00  2256.47   2258.72           2.25
+        7  2457.80  2460.80  2260.17   2262.59           2.42
+    Total                                               22.17
 
-## Inputs
-**Readings** are LAS 1.2 or 2.0, or CSV with a header. Distance along the hole is the column `MD`,
-`DEPT` or `DEPTH`, and may run up or down. A LAS file's first curve is its depth if it has one of
-those names. Otherwise, only one column may have one. A blank, `NaN` or a null value is a missing
-measurement.
+Each row is a layer that meets the cutoffs, and its thickness is vertical. Leave out `--table` to
+get the chart, which has the same table below it, and open the file in a browser:
 
-A LAS curve named `DEPT` or `DEPTH` isn't distance along the hole if its description contains "TVD"
-or "vertical depth", in any case. If that leaves no depth, the file is refused.
+    tmp/welllog example/tern-7.las -s example/survey.csv -c example/team.json -o tmp/tern-7.svg
 
-A LAS file's depth curve, `STRT`, `STOP` and `STEP` may each give the depth unit. If there's none at
-the dot, a word before the colon that spells meters or feet is the unit, as in `STRT. 100 FT :`. A
-`NULL`, `STRT`, `STOP` or `STEP` with no dot after its name is refused, and so is a blank `NULL`
-with just a number after its colon.
+| Option | What it does |
+|-|-|
+| `-s FILE`, `-c FILE` | These give the survey and the config, which are always needed. |
+| `-o FILE` | This saves the output, which is otherwise printed. It never replaces one of the inputs. |
+| `--table` | This gives the table of layers as text, in place of the chart. |
+| `--title TEXT` | This names the well. The default is the name in a LAS file, or else the file's name. |
+| `--tops FILE` | This adds the formations to the chart. |
+| `--zones` | With `--tops`, this gives [a summary of each formation](#zones-and-their-summary) as CSV, in place of the chart. |
+| `--only NAME` | With `--tops`, this shows [just one formation](#one-zone-by-itself). |
 
-**The survey** is CSV with the columns `MD`, `INC` and `AZI`, in the readings' depth unit and in
-degrees. Without `AZI`, the hole keeps one bearing, and a note says so unless every inclination is
-zero. Depths are converted by minimum curvature.
+Notes, such as one on gaps in the readings, go to standard error, and are on the chart too.
+The exit code is 1 for a mistake in an input, 2 for a wrong command line or a file that can't be
+read, and 3 if the output can't be written.
 
-**The tops** are CSV with the column `NAME`, and `MD` or else `TVD`, in any order of rows. A depth
-can't be negative. A name can't be blank, repeated, `Total` or `(above)`, in any case.
+## The config
+The config is a JSON file that a team can share between its wells. This one asks for at least half a
+meter of rock whose `GR` is 60 or less, and draws that curve in one track:
 
-In any CSV, a row whose cells are all blank is skipped. One with values but no depth is refused.
+    {
+      "cutoffs": [{ "curve": "GR", "max": 60 }],
+      "min_thickness": 0.5,
+      "tracks": [{ "curves": [{ "curve": "GR", "left": 0, "right": 150 }] }]
+    }
 
-**The config** is JSON, such as [example/team.json](example/team.json). In a curve's name, the case
-of the letters A to Z doesn't matter.
+A *curve* is a column of the readings. In its name, the case of the letters A to Z doesn't matter.
+[example/team.json](example/team.json) uses more of these settings.
 
 | Setting | Default | Meaning |
 |-|-|-|
@@ -54,20 +69,46 @@ A track's curve has `curve`, `left` and `right`, and may have a `color` (`"#rrgg
 A shading such as `{"curve": "RHOB", "left_of": "NPHI"}` fills the area where the first has crossed
 to the left of the second, and may have a `color` too.
 
+## The other inputs
+**The readings** are a LAS 1.2 or 2.0 file, or a CSV file with a header. Distance along the hole is
+the column `MD`, `DEPT` or `DEPTH`, and may run up or down. A LAS file's first curve is its depth if
+it has one of those names. Otherwise, only one column may have one. A blank, `NaN` or a null value
+is a missing measurement.
+
+**The survey** is a CSV file with a row for each station. Its columns may have any of these names,
+in any case:
+
+| Column | Its names | Its unit |
+|-|-|-|
+| Distance along the hole | `MD`, `DEPT` or `DEPTH` | The same as in the readings |
+| Inclination from vertical | `INC`, `INCL` or `INCLINATION` | Degrees |
+| Azimuth | `AZI`, `AZIM`, `AZ`, `AZM` or `AZIMUTH` | Degrees |
+
+Without an azimuth, the hole keeps one bearing, and a note says so unless every inclination is zero.
+Depths are converted by minimum curvature.
+
+**The tops** say where each formation begins. They're a CSV file with the column `NAME`, and `MD` or
+else `TVD`, in any order of rows. A depth can't be negative. A name can't be blank, repeated,
+`Total` or `(above)`. Its case is ignored, with one exception under [Limits](#limits).
+
+In any CSV, a row whose cells are all blank is skipped. One with values but no depth is refused.
+
 ## Reading the chart
 - A curve's name and unit go between the ends of its scale, or above them on as many lines as they
   need. Nothing is shortened.
 - A layer runs from its first passing reading to its last, so a lone reading isn't one.
 - A curve that leaves its track goes on from the opposite edge, paler and dashed, or dotted if it
   wraps again. Its shading wraps with it, and is paler too.
-- A value that would wrap more than nine times, or is zero or less on a log scale, is an arrow at the
-  edge. A reading with no neighbor to join is a dot.
+- A value that would wrap more than nine times, or is zero or less on a log scale, is an arrow at
+  the edge. A reading with no neighbor to join is a dot.
 - If a LAS file seems to be cut short, the survey starts late or ends early, the readings have gaps
   or some are left out because the hole climbs, a note says so, on the chart and on standard error.
 - If a curve whose cutoff has no `min` is -999 or less along a layer, that may be a null that isn't
   in `null_values`. The layer stays, and a note gives the first such value along the hole.
 
 ## Zones and their summary
+Given the top of each formation, the program divides the well into zones and sums up each one.
+
     tmp/welllog example/tern-7.las -s example/survey.csv -c example/team.json --tops example/tops.csv --zones
 
     Well,Zone,Top TVD,Base TVD,Gross (m),Logged (m),Net (m),N/G,NPHI,GR
@@ -103,6 +144,8 @@ On the chart, a top is a heavy line of dashes and dots, a column beside the dept
 and the summary is below the table of layers. The axis doesn't grow to reach a top.
 
 ## One zone by itself
+`--only` narrows the table, the summary or the chart to one zone.
+
     tmp/welllog example/tern-7.las -s example/survey.csv -c example/team.json --tops example/tops.csv --only etive --table
 
     Layer   Top MD  Base MD  Top TVD  Base TVD  Thickness (m)
@@ -110,8 +153,9 @@ and the summary is below the table of layers. The axis doesn't grow to reach a t
         7  2457.80  2459.00  2260.17   2261.14           0.97
     Total                                                3.22
 
-`--only` needs `--tops`, and takes a zone's name in any case, or `(above)`. A name that no zone has
-is refused. The same rock qualifies as without it, and the notes are still those of the whole well.
+It needs `--tops`, and takes a zone's name or `(above)`, ignoring case as the tops do. A name that
+no zone has is refused. The same rock qualifies as without it, and the notes are still those of the
+whole well.
 
 - **The table** has the zone's layers, with their numbers in the whole well, and Total is the zone's
   Net. A layer that only touches the zone isn't listed. One that crosses its top or base is cut
@@ -123,8 +167,9 @@ is refused. The same rock qualifies as without it, and the notes are still those
   a layer was cut. A zone with no readings can't be charted, but still has a table and a summary.
 
 ## Where the hole climbs
-The first pass decides each vertical depth, whether it was downward or upward. A reading is left out
-if it's strictly between the shallowest and the deepest of those before it, and the others count.
+A hole that turns upward can pass the same vertical depth more than once. The first pass decides
+each depth, whether it was downward or upward. A reading is left out if it's strictly between the
+shallowest and the deepest of those before it, and the others *count*.
 
 - Two counted readings that are neighbors in depth are in one layer just if they, and all readings
   along the hole between them, left out or not, pass with no gap. The minimum applies to the whole
@@ -132,6 +177,16 @@ if it's strictly between the shallowest and the deepest of those before it, and 
 - Layers are numbered from the shallowest. Top MD and Base MD are those of the readings at a layer's
   top and base, so Top MD may be the larger.
 - A curve or shading joins only readings that are neighbors both along the hole and in depth.
+
+## Odd LAS headers
+A curve named `DEPT` or `DEPTH` isn't distance along the hole if its description contains "TVD" or
+"vertical depth", in any case. If that leaves no depth, the file is refused.
+
+The depth curve, `STRT`, `STOP` and `STEP` may each give the depth unit. If there's none at the dot,
+a separate word before the colon that spells meters or feet is the unit, as in `STRT. 100 FT :`.
+
+A `NULL`, `STRT`, `STOP` or `STEP` with no dot after its name is refused, and so is a blank `NULL`
+with just a number after its colon.
 
 ## Limits
 **Layers and means**
@@ -151,9 +206,9 @@ if it's strictly between the shallowest and the deepest of those before it, and 
 - `NULL. : -99.25 (null)` and `NULL.=-99.25 :` count as blank, so a layer can cross that null unless
   it's in `null_values`. `STRT. 100FT :` gives no unit.
 - A file that's indexed by vertical depth can get a false note on lost readings.
-- A file by vertical depth is recognized only by the LAS descriptions under [Inputs](#inputs). Any
-  other that calls its depths `MD`, `DEPT` or `DEPTH`, such as a CSV, has them converted a second
-  time, with no note.
+- A file by vertical depth is recognized only by the descriptions under
+  [Odd LAS headers](#odd-las-headers). Any other that calls its depths `MD`, `DEPT` or `DEPTH`, such
+  as a CSV, has them converted a second time, with no note.
 - A LAS 1.2 well name is just what follows its line's last colon.
 
 **Other files and names**
@@ -177,29 +232,81 @@ if it's strictly between the shallowest and the deepest of those before it, and 
 - Long decade labels on a log scale can overlap each other.
 
 ## What's proved and what's tested
-The proofs cover the calculations. These things around them are only tested:
+The compiler proves some rules for every input on which the program gives an answer. The others are
+only tested, on examples and on generated wells. The proofs cover the calculations, so all of these
+jobs around them are only tested:
 
 - Reading the files and the config, and finding each curve's column.
 - Giving each part of the chart the right readings, curve and scale.
-- All of the output: the printed table and summary, the SVG and its styles, the notes and the
-  refusals.
-- That the program doesn't crash, which is tried with damaged inputs.
+- Writing the output, which is the table, the summary, the SVG, the notes and the refusals.
+- Not crashing, which is tried with damaged inputs.
 
-A *gap* is a step along the hole that's longer than `max_gap`. Readings are *joined* if a curve may
-run between them. [Where the hole climbs](#where-the-hole-climbs) says which readings *count*.
+Below, a *gap* is a step along the hole that's longer than `max_gap`, and two readings are *joined*
+if a curve may run between them.
 
-| | Proved | Also only tested |
-|-|-|-|
-| **Readings** | They're in order along the hole, with no depth repeated. No value in `null_values` is taken for a measurement. | The default nulls, and a LAS file's own `NULL` and depth unit. |
-| **Depths** | Each reading keeps its own values, at the vertical depth that's worked out for it. It's left out just if it's strictly between two earlier ones in depth. Neighbors in depth are joined just if they're also neighbors along the hole, with no gap. | Working out vertical depth from the survey, the order of readings at one depth, and the default `max_gap`. |
-| **Layers** | At every reading along a layer, even one that's left out, each measurement with a cutoff is present and passes. No layer crosses a gap, overlaps another, or has a printed thickness below the minimum, though rounding can add almost 0.01. The total is exactly the sum of the thicknesses. An unbroken run of good readings that's thick enough is all in one layer, if each of them is the deepest so far, or each is the shallowest. So is a thick enough run of neighbors in depth, if the hole is good and has no gap between each and the next. | Nothing more. |
-| **Zones** | Each zone starts where the one above ends, and together they cover all of the readings that count. A zone's Net is exactly its part of the layers, and the Nets add up to the layers' total. In every row, Net is at most Logged, and Logged is at most Gross. A top is picked for the note just if one is shallower than an earlier reading that counts, and it's the first such along the hole. | Which name and depths each zone gets, Logged's exact value, and N/G. That readings which are left out make no difference to that note, and which of two tops at one MD it names. |
-| **One zone** | `--only` changes no layer and no note. It lists just the layers with rock in the zone, once each and in order, with their own numbers and their parts in the zone. Those parts add up exactly to the zone's Net. The zone's summary row is unchanged, and Total repeats its figures. The readings picked for its chart are just those that count and whose rounded depths are in it. | Finding the zone by its name, and the MD at a cut. |
-| **Means** | A step between two readings is used only if both values are present, and its weight is its thickness inside the zone. | That a mean is of the right curve and zone, and takes in all of the net rock, once, and no other rock. The arithmetic and its rounding. |
-| **The depth axis** | It covers the depths that it's given, and is true to its scale to a hundredth of a pixel. | The lengths of a meter and a foot, the grid, and the TVD and MD labels. |
-| **Curves** | Each value that's present has a point at its reading's depth, unless it's shown as an arrow, and a missing one has none. A curve is the whole of the line between joined points, and nothing else, to a hundredth of a pixel. It stays inside its track, and only a part that's on scale is marked as on scale. | Where a value falls across its scale, dots, arrows, headers and cutoff marks. |
-| **Shading** | It spans only joined readings where both curves are present. It has width at a reading only if the curves have crossed there, and otherwise narrows to a point. | Where that point is, that no crossing is missed, and how shading wraps. |
+### Readings and depths
+These rules are proved:
+- The readings are in order along the hole, and no depth is repeated.
+- No value in `null_values` is taken for a measurement.
+- Each reading keeps its own values, at the vertical depth that's worked out for it.
+- A reading is left out exactly when it's strictly between two earlier ones in depth.
+- Neighbors in depth are joined exactly when they're also neighbors along the hole, with no gap.
 
+Working out vertical depth from the survey is only tested. So are the order of readings at one
+depth, the default nulls, the default `max_gap`, and a LAS file's own `NULL` and depth unit.
+
+### Layers
+These rules are proved:
+- At every reading along a layer, even one that's left out, each measurement with a cutoff is
+  present and passes.
+- No layer crosses a gap or overlaps another.
+- No layer's printed thickness is below the minimum, though rounding can add almost 0.01 to it.
+- The total is exactly the sum of the thicknesses.
+- Good rock that's thick enough isn't missed or split. An unbroken run of good readings is all in
+  one layer if each of them is the deepest so far, or each is the shallowest. So is a run of
+  neighbors in depth, if the hole is good and has no gap between each and the next.
+
+### Zones and means
+These rules are proved:
+- Each zone starts where the one above ends, and together they cover all of the readings that count.
+- A zone's Net is exactly its part of the layers, and the Nets add up to the layers' total.
+- In every row, Net is at most Logged, and Logged is at most Gross.
+- If any top given by `MD` is shallower than an earlier reading that counts, the first such top
+  along the hole is picked for the note. Otherwise none is.
+- A mean uses a step between two readings only if both values are present, and the step's weight is
+  its thickness inside the zone.
+
+Which name and depths each zone gets is only tested, as are Logged's exact value and N/G. It's only
+tested that left-out readings make no difference to the note on tops, and which of two tops at one
+MD it names. It's also only tested that a mean is of the right curve and zone, that it takes in all
+of the net rock once and no other rock, and that its arithmetic and rounding are right.
+
+### With `--only`
+These rules are proved:
+- Choosing a zone changes no layer and no note.
+- Just the layers with rock in the zone are listed, once each and in order, with their own numbers
+  and their parts in the zone. Those parts add up exactly to the zone's Net.
+- The zone's row of the summary is unchanged, and Total repeats its figures.
+- The readings picked for its chart are just those that count and whose rounded depths are in it.
+
+Finding the zone by its name is only tested, and so is the MD at a cut.
+
+### The chart
+These rules are proved:
+- The depth axis covers the depths that it's given, and is true to its scale to a hundredth of a
+  pixel.
+- Each value that's present has a point at its reading's depth, unless it's shown as an arrow. A
+  missing value has none.
+- A curve is the whole of the line between joined points, and nothing else, to a hundredth of a
+  pixel. It stays inside its track, and only a part that's on scale is marked as on scale.
+- Shading spans only joined readings where both curves are present. It has width at a reading only
+  if the curves have crossed there, and otherwise it narrows to a point.
+
+The lengths of a meter and a foot, the grid, and the TVD and MD labels are only tested. So are the
+place of a value across its scale, and the dots, arrows, headers and cutoff marks. For shading, it's
+only tested where it narrows to a point, that no crossing is missed, and how it wraps.
+
+### How it's tested
 Tests chart generated wells, both straight and winding, and read the SVG back as a person would.
 They find each curve, shaded area and flag by the printed depth labels and scale ends, and compare
 it with the readings. They read the style sheet, but don't render the picture. Text in generated
@@ -209,3 +316,12 @@ hundredth of depth by itself. That the output never replaces an input is checked
 
 A million readings of six curves take about 3 seconds and 800 MB, or 4 seconds and 1 GB with
 100,000 tops.
+
+## Working on it
+`stet prove --thorough` proves the rules, and `stet test --thorough --scripts` runs the tests.
+[NOTES.md](NOTES.md) has the rules that must always hold, and the smaller ones that aren't here.
+
+Start at src/main.stet, which reads the files and builds a `Study` (src/study.stet) for the table or
+the chart to show. src/rules.stet states the main rules on layers, and src/notes.stet words the
+notes. The tests in src/command/ run the whole tool, with a file for each subject, and the chart's
+tests read the SVG through src/picture.tests.

@@ -9,9 +9,11 @@ from xml.etree import ElementTree
 example = Path(__file__).resolve().parent.parent / "example"
 command = [os.environ["PROGRAM"], example / "tern-7.las"]
 command += ["-s", example / "survey.csv", "-c", example / "team.json"]
+readme = (example.parent / "README.md").read_text()
 
-table = subprocess.check_output(command + ["--table"], text=True).splitlines()
-thicknesses = [line.split()[-1] for line in table[1:]]
+table = subprocess.check_output(command + ["--table"], text=True)
+assert textwrap.indent(table, "    ") in readme, table
+thicknesses = [line.split()[-1] for line in table.splitlines()[1:]]
 assert thicknesses == ["6.41", "3.44", "5.87", "0.81", "0.97", "2.25", "2.42", "22.17"], table
 
 subprocess.check_call(command + ["-o", "chart.svg", "--title", "<Tern> & \x01"])
@@ -25,7 +27,7 @@ assert len(wrapped) == 5, "GR, RT, RHOB and NPHI wrap, and the key has a sample"
 
 command += ["--tops", example / "tops.csv"]
 summary = subprocess.check_output(command + ["--zones"], text=True)
-assert textwrap.indent(summary, "    ") in (example.parent / "README.md").read_text(), summary
+assert textwrap.indent(summary, "    ") in readme, summary
 
 chart = ElementTree.fromstring(subprocess.check_output(command))
 [drawn] = [group for group in chart.iter() if group.get("class") == "summary"]
@@ -33,4 +35,4 @@ cells = [cell for line in summary.splitlines() for cell in line.split(",")[1:] i
 assert [element.text for element in drawn if element.text] == cells
 
 etive = subprocess.check_output(command + ["--only", "etive", "--table"], text=True)
-assert textwrap.indent(etive, "    ") in (example.parent / "README.md").read_text(), etive
+assert textwrap.indent(etive, "    ") in readme, etive
